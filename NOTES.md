@@ -1,0 +1,19 @@
+# Notes
+
+## Open questions
+- **Who may speak for a sender?** The spec has no keys, so any datagram is believed. One forged or
+  corrupted number far ahead makes a sender's real numbers too old for good. Until that's settled,
+  run the service only on a network that you trust.
+- **What if a sensor starts counting again?** A number is accepted at most once, so a sender is
+  never forgotten and numbers don't wrap. A sensor that loses its counter needs a new id.
+- **Where is a reading passed on to?** The spec doesn't say. It goes into a folder of files, since
+  that can be done exactly once through a crash, whatever reads them.
+
+## Rules that must always hold
+1. A sender's number is accepted at most once, even across crashes and restarts.
+2. A number that's 1024 or more below its sender's highest is rejected.
+3. A new number is never taken for a replay, however late it is within the window, and whatever
+   other senders do.
+4. Jumping ahead by n leaves the same window as n steps of one.
+5. A sender is told that a number arrived only once its acceptance is on disk.
+6. Every accepted reading is passed on exactly once, and nothing else is.
