@@ -1,0 +1,2 @@
+# Telemetry Replay Guard
+Takes in telemetry over UDP. SPEC.md says what it's for.

@@ -1,0 +1,22 @@
+// Plays a sensor in a scene. The datagrams are built from README.md, and not by the server's code.
+import server/scenarios { udp_connect_to, write_bytes }
+
+pub const listen_flags: [Str] = ["--listen", "127.0.0.1:8090"]
+
+fn header(tag: Str, sender: u64, number: u64) -> List<u8> {
+  concat([tag, sender.be_bytes(), number.be_bytes()])
+}
+
+// Sends a datagram from the named socket, and returns the next one that arrives, if any does.
+pub fn exchange(link: Str, datagram: [u8]) -> List<u8> {
+  udp_connect_to(link, 8090)
+  write_bytes(link, datagram, 500ms).bytes()
+}
+
+// Sends a reading, and returns the tag of its reply, or "" if there's none.
+pub fn send(sender: u64, number: u64, payload: [u8] = [], link: Str = "radio") -> Text {
+  reply = exchange(link, concat([header("TLM1", sender, number), payload]))
+  tag = reply.first_items(4).utf8_lossy()
+  expect reply.is_empty() or reply == header(tag, sender, number)
+  tag
+}
