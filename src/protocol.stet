@@ -12,6 +12,8 @@ pub data Reading { sender: u64, number: u64, payload: List<u8> }
 // What a sender is told about a reading.
 pub table Verdict | tag: Str {
   accepted        | "ACK1"
+  duplicate       | "DUP1"
+  too_old         | "OLD1"
 }
 
 // Returns none for anything but a reading.
