@@ -6,6 +6,7 @@ import net
 import serving
 import tasks
 import ./ingest
+import ./state { Shared, State }
 
 data Options is cli.Cli {
   listen: net.Address,  // where sensors send their datagrams
@@ -16,5 +17,7 @@ fn main() {
   _serving = serving.begin()
   socket = net.listen_udp(options.listen.host, options.listen.port)
   Console.line("listening on {options.listen}")
-  tasks.cancel_when(() => ingest.serve(socket), () => { _ = Signal.wait_for_term() })
+  with Shared = State.new() {
+    tasks.cancel_when(() => ingest.serve(socket), () => { _ = Signal.wait_for_term() })
+  }
 }

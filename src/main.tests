@@ -1,4 +1,5 @@
 // These tests run the real main on a simulated network, disk and clock.
+import tasks
 import server/scenarios { checkpoint, send_sigterm }
 import ./helpers { exchange, listen_flags, send }
 
@@ -6,8 +7,35 @@ with scenarios
 
 fn with_server(scene: fn()) { scenarios.run(main, settings: listen_flags, scene) }
 
-test "a reading is acknowledged" {
-  with_server(() => { expect send(7, 1, "21.5C") == "ACK1" })
+test "a reading is acknowledged, and its replays are dropped" {
+  with_server(() => {
+    expect send(7, 1, "21.5C") == "ACK1"
+    expect send(7, 1, "21.5C") == "DUP1"
+    expect send(7, 1, "another payload", link: "another address") == "DUP1"
+  })
+}
+
+test "a late reading is accepted until it's 1024 behind" {
+  with_server(() => {
+    expect send(7, 2000) == "ACK1"
+    expect send(7, 977) == "ACK1"
+    expect send(7, 976) == "OLD1"
+  })
+}
+
+test "each sender has its own window" {
+  with_server(() => {
+    expect send(7, 5000) == "ACK1"
+    expect send(8, 1) == "ACK1"
+    expect send(8, 5000) == "ACK1"
+  })
+}
+
+test "of several copies that arrive together, one is accepted" {
+  with_server(() => {
+    tags = simulate(only: [], () => tasks.map_index(3, i => send(7, 1, link: "radio {i}")))
+    expect tags.sorted() == ["ACK1", "DUP1", "DUP1"]
+  })
 }
 
 test "a datagram that isn't a reading gets no reply" {
