@@ -1,7 +1,7 @@
 // Plays a sensor in a scene. The datagrams are built from README.md, and not by the server's code.
 import server/scenarios { udp_connect_to, write_bytes }
 
-pub const listen_flags: [Str] = ["--listen", "127.0.0.1:8090"]
+pub const flags: [Str] = ["--listen", "127.0.0.1:8090", "--data", "data"]
 
 fn header(tag: Str, sender: u64, number: u64) -> List<u8> {
   concat([tag, sender.be_bytes(), number.be_bytes()])

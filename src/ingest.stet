@@ -1,21 +1,58 @@
-// Receives readings and answers their senders.
+// Receives readings and answers their senders. It takes all the datagrams that are waiting as one
+// burst, so that they share a sync.
 import error
 import net
+import server/wal
+import ./journal { Journal }
 import ./protocol
-import ./state { Shared }
+
+const max_burst_size = 1024
+
+data Arrival { peer: net.Peer, reading: protocol.Reading }
+data Reply { peer: net.Peer, datagram: List<u8> }
 
 // Serves until it's canceled.
 pub fn serve(socket: net.Socket) {
-  loop {
-    var datagram = List<u8>()
-    match Udp.receive(socket, edit datagram, protocol.max_datagram_size) {
-      :ok(_, peer) => if protocol.parse(datagram) is some(reading) {
-        // A sender that gets no reply sends again.
-        _ = Udp.reply(socket, peer, protocol.reply(reading, Shared.offer(reading)))
-      }
-      :refused | :timed_out => {}
-      :canceled => return
-      :closed | :malformed => fail error.other("the socket failed")
-    }
+  while receive_burst(socket) is some(arrivals) { answer(socket, arrivals) }
+}
+
+// Waits for a datagram, and takes those behind it too. Returns none if it's canceled.
+fn receive_burst(socket: net.Socket) -> List<Arrival>? {
+  var datagram = List<u8>(), arrivals = List<Arrival>()
+  match Udp.receive(socket, edit datagram, protocol.max_datagram_size) {
+    :ok(_, peer) => add_if_reading(edit arrivals, peer, datagram)
+    :refused | :timed_out => {}
+    :canceled => return none
+    :closed | :malformed => fail error.other("the socket failed")
   }
+
+  for _ in 1..max_burst_size {
+    datagram.clear()
+    :ok(_, peer) = Udp.receive_now(socket, edit datagram, protocol.max_datagram_size) else break
+    add_if_reading(edit arrivals, peer, datagram)
+  }
+
+  arrivals
+}
+
+fn add_if_reading(edit arrivals: List<Arrival>, peer: net.Peer, datagram: [u8]) {
+  if protocol.parse(datagram) is some(reading) { arrivals.push(Arrival { peer, reading }) }
+}
+
+// A sender that gets no reply sends again, so silence is the answer whenever the disk fails.
+fn answer(socket: net.Socket, arrivals: [Arrival]) {
+  // **On disk first.** Every verdict is reached, then all that's in the log is synced, and only
+  // then is anyone told. That includes a duplicate, whose first copy may not have been synced yet.
+  claim before Journal.offer { not wal.last_seq called }
+  claim before wal.wait_synced(position) { last wal.last_seq returned position }
+  claim before Udp.reply { wal.wait_synced returned true }
+
+  var replies = List<Reply>()
+  for arrival in arrivals {
+    verdict = Journal.offer(arrival.reading) catch _ { continue }
+    replies.push(Reply { peer: arrival.peer, datagram: protocol.reply(arrival.reading, verdict) })
+  }
+
+  if not wal.wait_synced(wal.last_seq()) { return }
+  for reply in replies { _ = Udp.reply(socket, reply.peer, reply.datagram) }
 }

@@ -1,11 +1,11 @@
 // These tests run the real main on a simulated network, disk and clock.
 import tasks
-import server/scenarios { checkpoint, send_sigterm }
-import ./helpers { exchange, listen_flags, send }
+import server/scenarios { checkpoint, kill, power_loss, send_sigterm, set_disk_fault, start, wait }
+import ./helpers { exchange, flags, send }
 
 with scenarios
 
-fn with_server(scene: fn()) { scenarios.run(main, settings: listen_flags, scene) }
+fn with_server(scene: fn()) { scenarios.run(main, settings: flags, scene) }
 
 test "a reading is acknowledged, and its replays are dropped" {
   with_server(() => {
@@ -51,5 +51,63 @@ test "the server stops at once when it's told to" {
     since = checkpoint()
     send_sigterm()
     expect since.exit_codes() == [0] and checkpoint().at - since.at < 1000
+  })
+}
+
+test "every window outlasts a kill, a power failure and a shutdown" {
+  with_server(() => {
+    expect send(7, 2000) == "ACK1" and send(7, 977) == "ACK1" and send(8, 0) == "ACK1"
+    stop = each("kill", "power", "shutdown")
+    for _ in 0..2 {
+      match stop {
+        "kill" => kill()
+        "power" => power_loss()
+        else => send_sigterm()
+      }
+
+      start([])
+      expect send(7, 2000) == "DUP1" and send(7, 977) == "DUP1" and send(8, 0) == "DUP1"
+      expect send(7, 976) == "OLD1"
+    }
+
+    expect send(7, 978) == "ACK1"
+  })
+}
+
+test "a window outlasts a checkpoint" {
+  with_server(() => {
+    expect send(7, 2000) == "ACK1" and send(7, 977) == "ACK1"
+    wait(2h)
+    power_loss()
+    start([])
+    expect send(7, 977) == "DUP1" and send(7, 976) == "OLD1" and send(7, 978) == "ACK1"
+  })
+}
+
+test "neither a reading nor its replay is answered before the sync" {
+  with_server(() => {
+    set_disk_fault(:slow(5s))
+    expect send(7, 1) == ""
+    expect send(7, 1) == ""
+    power_loss()
+    set_disk_fault(:ok)
+    start([])
+    expect send(7, 1) == "ACK1"
+  })
+}
+
+test "a failing disk gets no acknowledgment, and the server recovers with it" {
+  with_server(() => {
+    set_disk_fault(each(:full, :error))
+    expect send(7, 1) == ""
+    wait(5s)
+    expect send(7, 1) == ""
+
+    set_disk_fault(:ok)
+    wait(5s)
+    expect send(7, 1) is "ACK1" | "DUP1"  // After a failed sync, the log still has the record.
+    power_loss()
+    start([])
+    expect send(7, 1) == "DUP1"
   })
 }

@@ -1,12 +1,15 @@
 // One sender's sliding window, which decides whether a number is new.
 must not panic
 
+import bytes { Bytes }
 import ./bitmap
 import ./protocol { Verdict }
 
 // Bit i of `arrived` stands for the number `highest - i`. A new window has no bit set, so every
 // number is new to it, including 0.
 pub type Window { pub readonly highest: u64 = 0, arrived: bitmap.Bits = bitmap.empty }
+
+pub Window is Bytes
 
 pub fn Window.new() -> Window {
   claim every number: u64 { not result.is_spent(number) }

@@ -6,7 +6,7 @@ import tasks
 
 fn start_server(port: net.Port) -> exec.Child {
   program = Env.get("PROGRAM") else panic("PROGRAM isn't set")
-  command = exec.any_program(program, ["--listen", "127.0.0.1:{port}"])
+  command = exec.any_program(program, ["--listen", "127.0.0.1:{port}", "--data", "data"])
   :started(server) = exec.start(command, exec.Start { output: :pipe, error: :inherit })
     else panic("the server didn't start")
   if Exec.stream(server, :output)?.next() is none { panic("the server didn't start") }
@@ -31,5 +31,8 @@ fn main() {
 
   largest_payload = List.filled(65_487, u8(0xab))
   if send(socket, 1, 1, largest_payload) != "ACK1" { panic("the largest reading was refused") }
-  if exec.stop(server, :term, 10s) is not :exited(0) { panic("the server didn't stop cleanly") }
+  _ = exec.stop(server, :kill, 10s)
+  restarted = start_server(port)
+  if send(socket, 1, 1, []) != "DUP1" { panic("a kill lost a number") }
+  if exec.stop(restarted, :term, 10s) is not :exited(0) { panic("the server didn't stop cleanly") }
 }

@@ -1,0 +1,56 @@
+// Keeps the state and its write-ahead log in step. A change made here isn't on disk until
+// `wal.wait_synced` says so.
+must only panic explicitly
+
+import bytes
+import system
+import server/wal
+import ./protocol { Reading, Verdict }
+import ./state { Record, State }
+
+pub shared port Journal = LoggedState { offer, dump }
+
+pub type LoggedState { state: State }
+
+// Rebuilds the state from the log in `folder`.
+pub fn open(folder: Path) -> (wal.Writer, LoggedState) {
+  var recovered = State.new()
+  log = wal.open(folder, "log", encoded => {
+    recovered.apply(bytes.try_decode<Record>(encoded) else return false)
+  })
+
+  (log, LoggedState { state: recovered })
+}
+
+// Syncs the log and keeps it short, until it's canceled.
+pub fn run_writer() {
+  wal.run_writer(
+    checkpoint => Journal.dump(checkpoint),
+    encoded => bytes.try_decode<Record>(encoded) is not none,
+  )
+}
+
+// If this fails, the reading wasn't accepted, and may be offered again.
+pub fn LoggedState.offer(edit self, reading: Reading) -> Verdict fails system.FsError {
+  // A reading is accepted only if its number wasn't spent, and only with a record in the log.
+  claim if succeeds {
+    (result is :accepted) == not (old @state).is_spent(reading.sender, reading.number)
+      and @state.is_spent(reading.sender, reading.number)
+  }
+
+  claim if succeeds and result is :accepted { wal.write returned _ }
+
+  verdict = @state.judge(reading)
+  if verdict is :accepted { @commit(:accepted(reading)) }
+  verdict
+}
+
+fn LoggedState.commit(edit self, record: Record) {
+  _ = wal.write(bytes.encode(record))
+  if not @state.apply(record) { panic("a record is checked before it's written") }
+}
+
+pub fn LoggedState.dump(self, checkpoint: wal.Checkpoint) -> Bool {
+  @state.snapshot(record => checkpoint.put(bytes.encode(record)))
+  true
+}

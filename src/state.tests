@@ -1,0 +1,29 @@
+// With few senders and numbers, generated readings often repeat.
+type Sender = u64 where it < 3
+type Step = u64 where it < 8
+
+fn state_after(arrivals: [(Sender, Step)]) -> State {
+  var state = State.new()
+  for (sender, step) in arrivals {
+    _ = state.apply(:accepted(Reading { sender, number: step * 300, payload: [1, 2] }))
+  }
+
+  state
+}
+
+test "a snapshot's bytes rebuild the state" (arrivals: List<(Sender, Step)>) {
+  state = state_after(arrivals)
+  var rebuilt = State.new()
+  state.snapshot(record => {
+    expect bytes.try_decode<Record>(bytes.encode(record)) is some(decoded)
+      and rebuilt.apply(decoded)
+  })
+
+  expect rebuilt == state
+}
+
+test "a log can't accept a number twice, or replace a window" {
+  var state = state_after([(1, 0)])
+  expect not state.apply(:accepted(Reading { sender: 1, number: 0, payload: [] }))
+  expect not state.apply(:window(1, Window.new()))
+}
