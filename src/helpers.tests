@@ -1,5 +1,6 @@
-// Plays a sensor in a scene. The datagrams are built from README.md, and not by the server's code.
-import server/scenarios { udp_connect_to, write_bytes }
+// Plays the sensors and the outbox's reader in a scene, from README.md and with none of the
+// server's code.
+import server/scenarios { read_file, remove_file, udp_connect_to, write_bytes }
 
 pub const flags: [Str] = ["--listen", "127.0.0.1:8090", "--data", "data"]
 
@@ -19,4 +20,18 @@ pub fn send(sender: u64, number: u64, payload: [u8] = [], link: Str = "radio") -
   tag = reply.first_items(4).utf8_lossy()
   expect reply.is_empty() or reply == header(tag, sender, number)
   tag
+}
+
+pub fn batch_path(number: Int) -> Text { "data/outbox/{number.zero_pad(12)}.txt" }
+
+// Reads and removes the files in the outbox, and returns their lines. No scene makes 20 batches.
+pub fn take_outbox() -> List<Text> {
+  var lines = List<Text>()
+  for number in 1..20 {
+    text = read_file(batch_path(number)) else continue
+    for line in text.lines() { lines.push(line) }
+    remove_file(batch_path(number))
+  }
+
+  lines
 }

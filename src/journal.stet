@@ -8,9 +8,11 @@ import server/wal
 import ./protocol { Reading, Verdict }
 import ./state { Record, State }
 
-pub shared port Journal = LoggedState { offer, dump }
+pub shared port Journal = LoggedState { offer, batch_count, next_batch, note_draft, dump }
 
 pub type LoggedState { state: State }
+
+pub data Batch { number: Size, readings: List<Reading> }
 
 // Rebuilds the state from the log in `folder`.
 pub fn open(folder: Path) -> (wal.Writer, LoggedState) {
@@ -43,6 +45,20 @@ pub fn LoggedState.offer(edit self, reading: Reading) -> Verdict fails system.Fs
   verdict = @state.judge(reading)
   if verdict is :accepted { @commit(:accepted(reading)) }
   verdict
+}
+
+pub fn LoggedState.batch_count(self) -> Size { @state.batch_count }
+
+// Returns none if no reading is waiting.
+pub fn LoggedState.next_batch(self) -> Batch? {
+  if @state.backlog.is_empty() { return none }
+  number = Size.of(@state.batch_count + 1) else panic("there's at most a batch a second")
+  Batch { number, readings: @state.backlog }
+}
+
+// Notes that the next batch, of `count` readings, has been saved as a draft.
+pub fn LoggedState.note_draft(edit self, count: Size) fails system.FsError {
+  @commit(:drafted(count))
 }
 
 fn LoggedState.commit(edit self, record: Record) {

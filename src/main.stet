@@ -2,30 +2,40 @@
 //
 // Takes in telemetry over UDP. README.md describes the protocol.
 import cli
+import io
 import net
 import serving
 import tasks
 import server/wal
 import ./ingest
 import ./journal { Journal }
+import ./outbox
 
 // Nothing is sent but the replies that have waited for the disk.
 claim never uses Udp except [net.listen_udp, Udp.receive, Udp.receive_now, ingest.answer]
 
 data Options is cli.Cli {
   listen: net.Address,  // where sensors send their datagrams
-  data: cli.File,       // the folder for the log, which is created if it's missing
+  data: cli.File,       // the folder for the log and the outbox
 }
 
-fn serve(address: net.Address) {
+fn serve(address: net.Address, outbox_folder: Path) {
   // The restart after a crash needs a checkpoint, or repeated crashes would keep growing the log.
   _ = tasks.within(10s, () => {
     while wal.is_checkpoint_due() and tasks.sleep(10ms) is :woke {}
   })
 
+  io.make_folders(outbox_folder)
   socket = net.listen_udp(address.host, address.port)
   Console.line("listening on {address}")
-  tasks.cancel_when(() => ingest.serve(socket), () => { _ = Signal.wait_for_term() })
+  tasks.cancel_when(
+    () => ingest.serve(socket),
+    () => {
+      tasks.cancel_when(() => outbox.run(outbox_folder), () => { _ = Signal.wait_for_term() })
+    },
+  )
+
+  outbox.pass_on(outbox_folder)
 }
 
 // The exit code is 2 for a bad option, 3 if the data is in use, 4 if it's damaged, and 1 for any
@@ -33,10 +43,11 @@ fn serve(address: net.Address) {
 fn main() {
   options = cli.read<Options>("replay-guard")
   _serving = serving.begin()
-  (log, recovered) = journal.open(options.data.path())
+  data = options.data.path()
+  (log, recovered) = journal.open(data)
   with wal.Wal = take log {
     with Journal = take recovered {
-      tasks.cancel_when(() => serve(options.listen), journal.run_writer)
+      tasks.cancel_when(() => serve(options.listen, "{data}/outbox"), journal.run_writer)
     }
   }
 }

@@ -1,7 +1,9 @@
 // These tests run the real main on a simulated network, disk and clock.
 import tasks
-import server/scenarios { checkpoint, kill, power_loss, send_sigterm, set_disk_fault, start, wait }
-import ./helpers { exchange, flags, send }
+import server/scenarios {
+  checkpoint, kill, power_loss, read_file, send_sigterm, set_disk_fault, start, wait, write_file,
+}
+import ./helpers { batch_path, exchange, flags, send, take_outbox }
 
 with scenarios
 
@@ -109,5 +111,57 @@ test "a failing disk gets no acknowledgment, and the server recovers with it" {
     power_loss()
     start([])
     expect send(7, 1) == "DUP1"
+  })
+}
+
+test "accepted readings are passed on in order, and replays aren't" {
+  with_server(() => {
+    expect send(7, 2000, "hi\n") == "ACK1" and send(u64.max_value(), 0) == "ACK1"
+    expect send(7, 2000, "again") == "DUP1" and send(7, 5, "old") == "OLD1"
+    expect send(7, 1999, [0, 255]) == "ACK1"
+    wait(2s)
+    expect take_outbox() == ["7 2000 68690a", "18446744073709551615 0 ", "7 1999 00ff"]
+  })
+}
+
+test "a restart passes on what was waiting, and nothing that was already taken" {
+  with_server(() => {
+    expect send(7, 1, "a") == "ACK1"
+    wait(2s)
+    expect take_outbox() == ["7 1 61"]
+
+    expect send(7, 2, "b") == "ACK1"
+    kill()
+    expect take_outbox().is_empty()
+    start([])
+    wait(2s)
+    expect read_file(batch_path(2)) == "7 2 62\n"
+    expect take_outbox() == ["7 2 62"]
+  })
+}
+
+test "a shutdown passes on what was waiting" {
+  with_server(() => {
+    expect send(7, 1, "a") == "ACK1"
+    send_sigterm()
+    expect take_outbox() == ["7 1 61"]
+  })
+}
+
+test "a file that's in a batch's way is kept, and the readings wait through a checkpoint" {
+  with_server(() => {
+    since = checkpoint()
+    write_file(batch_path(1), "someone else's\n")
+    expect send(7, 1, "a") == "ACK1"
+    wait(2s)
+    expect send(7, 2, "b") == "ACK1"
+    wait(2h)
+    expect since.log_lines().count(line => line.contains("can't pass readings on")) == 1
+
+    power_loss()
+    expect take_outbox() == ["someone else's"]
+    start([])
+    wait(2s)
+    expect take_outbox() == ["7 1 61", "7 2 62"]
   })
 }

@@ -6,12 +6,25 @@ import bytes { Bytes }
 import ./protocol { Reading, Verdict }
 import ./window { Window }
 
-// A sender is never forgotten, since its old numbers could then be accepted again.
-pub type State { windows: Map<u64, Window> = Map() }
+pub type State {
+  // A sender is never forgotten, since its old numbers could then be accepted again.
+  windows: Map<u64, Window> = Map(),
+
+  // The accepted readings that aren't in a batch yet, oldest first.
+  pub readonly backlog: List<Reading> = [],
+
+  // How many batches have been drafted, which is also the number of the last.
+  pub readonly batch_count: Size = 0,
+}
 
 pub type Record =
   | accepted(Reading)
-  | window(sender: u64, window: Window)  // Only a snapshot has this.
+  | drafted(count: Size)  // The next batch has this many readings, from the front of the backlog.
+
+  // Only a snapshot has these.
+  | window(sender: u64, window: Window)
+  | waiting(Reading)
+  | batch_count(Size)
 
 pub Record is Bytes
 
@@ -43,15 +56,30 @@ pub fn State.apply(edit self, record: Record) -> Bool {
       }
   }
 
+  // An accepted reading joins the backlog once, and a replay doesn't. A batch removes just its own.
+  claim if not result { @backlog == old @backlog }
+  claim if result and record is :accepted(reading) { @backlog == old @backlog + [reading] }
+  claim if result and record is :drafted(count) {
+    @backlog == (old @backlog)[count..] and @batch_count == old @batch_count + 1
+  }
+
   match record {
     :accepted(reading) => {
       if @judge(reading) is not :accepted { return false }
       @windows.get_or_insert(reading.sender, Window.new()).mark(reading.number)
+      @backlog.push(reading)
+    }
+    :drafted(count) => {
+      if count > @backlog.size { return false }
+      @batch_count = Size.of(@batch_count + 1) else return false
+      @backlog.remove_range(0, count)
     }
     :window(sender, saved) => {
       if @windows.has(sender) { return false }
       @windows[sender] = saved
     }
+    :waiting(reading) => @backlog.push(reading)
+    :batch_count(count) => @batch_count = count
   }
 
   true
@@ -60,4 +88,6 @@ pub fn State.apply(edit self, record: Record) -> Bool {
 // Calls `put` with records that rebuild this state from a new one.
 pub fn State.snapshot(self, put: fn(Record)) {
   for sender, each_window in @windows { put(:window(sender, each_window)) }
+  for reading in @backlog { put(:waiting(reading)) }
+  put(:batch_count(@batch_count))
 }

@@ -11,8 +11,9 @@ fn state_after(arrivals: [(Sender, Step)]) -> State {
   state
 }
 
-test "a snapshot's bytes rebuild the state" (arrivals: List<(Sender, Step)>) {
-  state = state_after(arrivals)
+test "a snapshot's bytes rebuild the state" (arrivals: List<(Sender, Step)>, drafted: Step) {
+  var state = state_after(arrivals)
+  _ = state.apply(:drafted(Int(drafted)))
   var rebuilt = State.new()
   state.snapshot(record => {
     expect bytes.try_decode<Record>(bytes.encode(record)) is some(decoded)
@@ -22,8 +23,9 @@ test "a snapshot's bytes rebuild the state" (arrivals: List<(Sender, Step)>) {
   expect rebuilt == state
 }
 
-test "a log can't accept a number twice, or replace a window" {
+test "a log can't accept a number twice, replace a window or draft what it lacks" {
   var state = state_after([(1, 0)])
   expect not state.apply(:accepted(Reading { sender: 1, number: 0, payload: [] }))
   expect not state.apply(:window(1, Window.new()))
+  expect not state.apply(:drafted(2))
 }
