@@ -35,7 +35,7 @@ fn serve(address: net.Address, outbox_folder: Path) {
     },
   )
 
-  outbox.pass_on(outbox_folder)
+  outbox.pass_on(outbox_folder) catch e { Log.line("readings will wait for the next start: {e}") }
 }
 
 // The exit code is 2 for a bad option, 3 if the data is in use, 4 if it's damaged, and 1 for any

@@ -1,7 +1,8 @@
 // These tests run the real main on a simulated network, disk and clock.
 import tasks
 import server/scenarios {
-  checkpoint, kill, power_loss, read_file, send_sigterm, set_disk_fault, start, wait, write_file,
+  checkpoint, kill, power_loss, read_file, remove_file, send_sigterm, set_disk_fault, start, wait,
+  write_file,
 }
 import ./helpers { batch_path, exchange, flags, send, take_outbox }
 
@@ -163,5 +164,20 @@ test "a file that's in a batch's way is kept, and the readings wait through a ch
     start([])
     wait(2s)
     expect take_outbox() == ["7 1 61", "7 2 62"]
+  })
+}
+
+test "a shutdown is clean even if the outbox is blocked, and the next start catches up" {
+  with_server(() => {
+    since = checkpoint()
+    write_file(batch_path(1), "")
+    expect send(7, 1, "a") == "ACK1"
+    send_sigterm()
+    expect since.exit_codes() == [0] and since.was_logged("wait for the next start")
+
+    remove_file(batch_path(1))
+    start([])
+    wait(2s)
+    expect take_outbox() == ["7 1 61"]
   })
 }

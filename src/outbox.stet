@@ -43,6 +43,7 @@ pub fn pass_on(folder: Path) {
 
 fn publish(folder: Path, number: Size) {
   // A batch is only seen once a crash can't undo its readings, or the note of its draft.
+  claim before wal.wait_synced(position) { last wal.last_seq returned position }
   claim before io.rename_new { wal.wait_synced returned true }
 
   draft = draft_path(folder, number)
