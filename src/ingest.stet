@@ -7,13 +7,20 @@ import ./journal { Journal }
 import ./protocol
 
 const max_burst_size = 1024
+const warning_interval = 1m
 
 data Arrival { peer: net.Peer, reading: protocol.Reading }
 data Reply { peer: net.Peer, datagram: List<u8> }
 
 // Serves until it's canceled.
 pub fn serve(socket: net.Socket) {
-  while receive_burst(socket) is some(arrivals) { answer(socket, arrivals) }
+  var next_warning = Clock.monotonic()
+  while receive_burst(socket) is some(arrivals) {
+    if answer(socket, arrivals) is some(problem) and Clock.monotonic() >= next_warning {
+      Log.line("turning readings away: {problem}")
+      next_warning = Clock.monotonic() + warning_interval
+    }
+  }
 }
 
 // Waits for a datagram, and takes those behind it too. Returns none if it's canceled.
@@ -39,20 +46,26 @@ fn add_if_reading(edit arrivals: List<Arrival>, peer: net.Peer, datagram: [u8]) 
   if protocol.parse(datagram) is some(reading) { arrivals.push(Arrival { peer, reading }) }
 }
 
-// A sender that gets no reply sends again, so silence is the answer whenever the disk fails.
-fn answer(socket: net.Socket, arrivals: [Arrival]) {
+// A sender that gets no reply sends again, so silence is the answer when there's no room or the
+// disk fails. Returns the reason if any reading went unanswered.
+fn answer(socket: net.Socket, arrivals: [Arrival]) -> LogLine? {
   // **On disk first.** Every verdict is reached, then all that's in the log is synced, and only
   // then is anyone told. That includes a duplicate, whose first copy may not have been synced yet.
   claim before Journal.offer { not wal.last_seq called }
   claim before wal.wait_synced(position) { last wal.last_seq returned position }
   claim before Udp.reply { wal.wait_synced returned true }
 
-  var replies = List<Reply>()
+  var replies = List<Reply>(), problem: LogLine? = none
   for arrival in arrivals {
-    verdict = Journal.offer(arrival.reading) catch _ { continue }
+    verdict = Journal.offer(arrival.reading) catch e {
+      problem = "{e}"
+      continue
+    }
+
     replies.push(Reply { peer: arrival.peer, datagram: protocol.reply(arrival.reading, verdict) })
   }
 
-  if not wal.wait_synced(wal.last_seq()) { return }
+  if not wal.wait_synced(wal.last_seq()) { return "the log wasn't synced" }
   for reply in replies { _ = Udp.reply(socket, reply.peer, reply.datagram) }
+  problem
 }

@@ -4,24 +4,38 @@ must only panic explicitly
 
 import bytes
 import system
+import server/config
 import server/wal
 import ./protocol { Reading, Verdict }
 import ./state { Record, State }
 
 pub shared port Journal = LoggedState { offer, batch_count, next_batch, note_draft, dump }
 
-pub type LoggedState { state: State }
+const max_backlog_bytes = 32 << 20
+
+pub type LoggedState { state: State, max_senders: Size }
+
+// Why a new reading can't be taken in for now.
+pub table NoRoom   | explanation: Literal {
+  too_many_senders | "there are as many senders as --max-senders allows"
+  low_memory       | "there's no memory for another sender"
+  backlog_full     | "too many readings are waiting to be passed on"
+}
+
+pub NoRoom is Shown {
+  fn text(self) -> LogLine { "{@explanation}" }
+}
 
 pub data Batch { number: Size, readings: List<Reading> }
 
 // Rebuilds the state from the log in `folder`.
-pub fn open(folder: Path) -> (wal.Writer, LoggedState) {
+pub fn open(folder: Path, max_senders: Size) -> (wal.Writer, LoggedState) {
   var recovered = State.new()
   log = wal.open(folder, "log", encoded => {
     recovered.apply(bytes.try_decode<Record>(encoded) else return false)
   })
 
-  (log, LoggedState { state: recovered })
+  (log, LoggedState { state: recovered, max_senders })
 }
 
 // Syncs the log and keeps it short, until it's canceled.
@@ -33,7 +47,7 @@ pub fn run_writer() {
 }
 
 // If this fails, the reading wasn't accepted, and may be offered again.
-pub fn LoggedState.offer(edit self, reading: Reading) -> Verdict fails system.FsError {
+pub fn LoggedState.offer(edit self, reading: Reading) -> Verdict fails NoRoom | system.FsError {
   // A reading is accepted only if its number wasn't spent, and only with a record in the log.
   claim if succeeds {
     (result is :accepted) == not (old @state).is_spent(reading.sender, reading.number)
@@ -42,9 +56,23 @@ pub fn LoggedState.offer(edit self, reading: Reading) -> Verdict fails system.Fs
 
   claim if succeeds and result is :accepted { wal.write returned _ }
 
+  // A replay or a failure changes nothing.
+  claim if fails or result is not :accepted { identical(@state, old @state) }
+
   verdict = @state.judge(reading)
-  if verdict is :accepted { @commit(:accepted(reading)) }
+  if verdict is :accepted {
+    @check_room_for(reading.sender)
+    @commit(:accepted(reading))
+  }
+
   verdict
+}
+
+fn LoggedState.check_room_for(self, sender: u64) fails NoRoom {
+  if @state.backlog_bytes >= max_backlog_bytes { fail :backlog_full }
+  if @state.knows(sender) { return }
+  if @state.sender_count() >= @max_senders { fail :too_many_senders }
+  if not config.has_memory_for_growth() { fail :low_memory }
 }
 
 pub fn LoggedState.batch_count(self) -> Size { @state.batch_count }

@@ -1,4 +1,4 @@
-// replay-guard --listen HOST:PORT --data FOLDER
+// replay-guard --listen HOST:PORT --data FOLDER [--max-senders N]
 //
 // Takes in telemetry over UDP. README.md describes the protocol.
 import cli
@@ -15,8 +15,9 @@ import ./outbox
 claim never uses Udp except [net.listen_udp, Udp.receive, Udp.receive_now, ingest.answer]
 
 data Options is cli.Cli {
-  listen: net.Address,  // where sensors send their datagrams
-  data: cli.File,       // the folder for the log and the outbox
+  listen: net.Address,            // where sensors send their datagrams
+  data: cli.File,                 // the folder for the log and the outbox
+  max_senders: Size = 1_000_000,  // how many senders to keep windows for
 }
 
 fn serve(address: net.Address, outbox_folder: Path) {
@@ -44,7 +45,7 @@ fn main() {
   options = cli.read<Options>("replay-guard")
   _serving = serving.begin()
   data = options.data.path()
-  (log, recovered) = journal.open(data)
+  (log, recovered) = journal.open(data, options.max_senders)
   with wal.Wal = take log {
     with Journal = take recovered {
       tasks.cancel_when(() => serve(options.listen, "{data}/outbox"), journal.run_writer)

@@ -181,3 +181,31 @@ test "a shutdown is clean even if the outbox is blocked, and the next start catc
     expect take_outbox() == ["7 1 61"]
   })
 }
+
+test "at the limit on senders, a new one is turned away and the known ones carry on" {
+  scenarios.run(main, settings: flags + ["--max-senders", "2"], () => {
+    since = checkpoint()
+    expect send(1, 1) == "ACK1" and send(2, 1) == "ACK1"
+    expect send(3, 1) == "" and send(4, 1) == ""
+    expect send(1, 2) == "ACK1" and send(2, 1) == "DUP1"
+    expect since.log_lines().count(line => line.contains("as many senders")) == 1
+  })
+}
+
+test "a full backlog turns readings away until the outbox works again" {
+  set_time_limit(120s)
+  with_server(() => {
+    write_file(batch_path(1), "")
+    expect send(7, 0) == "ACK1"
+    wait(2s)
+
+    largest = List.filled(65_487, u8(0))
+    for number in 1..=512 { expect send(7, u64(number), largest) == "ACK1" }
+    expect send(7, 513) == ""
+    expect send(7, 512) == "DUP1"
+
+    remove_file(batch_path(1))
+    wait(2s)
+    expect send(7, 513) == "ACK1"
+  })
+}

@@ -12,10 +12,15 @@ pub type State {
 
   // The accepted readings that aren't in a batch yet, oldest first.
   pub readonly backlog: List<Reading> = [],
+  pub readonly backlog_bytes: Size = 0,
 
   // How many batches have been drafted, which is also the number of the last.
   pub readonly batch_count: Size = 0,
 }
+  claim @backlog_bytes == @backlog.sum(reading => footprint(reading))
+
+// About how much memory a reading takes while it waits.
+fn footprint(reading: Reading) -> Size { 64 + reading.payload.size }
 
 pub type Record =
   | accepted(Reading)
@@ -29,6 +34,10 @@ pub type Record =
 pub Record is Bytes
 
 pub fn State.new() -> State { State {} }
+
+pub fn State.sender_count(self) -> Size { @windows.size }
+
+pub fn State.knows(self, sender: u64) -> Bool { @windows.has(sender) }
 
 pub spec fn State.is_spent(self, sender: u64, number: u64) -> Bool {
   @windows.get(sender) is some(found) and found.is_spent(number)
@@ -67,22 +76,35 @@ pub fn State.apply(edit self, record: Record) -> Bool {
     :accepted(reading) => {
       if @judge(reading) is not :accepted { return false }
       @windows.get_or_insert(reading.sender, Window.new()).mark(reading.number)
-      @backlog.push(reading)
+      @enqueue(reading)
     }
     :drafted(count) => {
       if count > @backlog.size { return false }
       @batch_count = Size.of(@batch_count + 1) else return false
-      @backlog.remove_range(0, count)
+      @dequeue(count)
     }
     :window(sender, saved) => {
       if @windows.has(sender) { return false }
       @windows[sender] = saved
     }
-    :waiting(reading) => @backlog.push(reading)
+    :waiting(reading) => @enqueue(reading)
     :batch_count(count) => @batch_count = count
   }
 
   true
+}
+
+fn State.enqueue(edit self, reading: Reading) {
+  @backlog.push(reading)
+  @backlog_bytes = Size.of(@backlog_bytes + footprint(reading)) else panic("it fits in memory")
+}
+
+fn State.dequeue(edit self, count: Size) {
+  require count <= @backlog.size
+
+  freed = @backlog[..count].sum(reading => i128(footprint(reading)))
+  @backlog_bytes = Size.of(@backlog_bytes - freed) else panic("it's part of the total")
+  @backlog.remove_range(0, count)
 }
 
 // Calls `put` with records that rebuild this state from a new one.
