@@ -33,7 +33,11 @@ pub type Record =
 
 pub Record is Bytes
 
-pub fn State.new() -> State { State {} }
+pub fn State.new() -> State {
+  claim every sender: u64, number: u64 { not result.is_spent(sender, number) }
+
+  State {}
+}
 
 pub fn State.sender_count(self) -> Size { @windows.size }
 
@@ -45,6 +49,10 @@ pub spec fn State.is_spent(self, sender: u64, number: u64) -> Bool {
 
 pub fn State.judge(self, reading: Reading) -> Verdict {
   claim (result is :accepted) == not @is_spent(reading.sender, reading.number)
+
+  // A sender stops resending a duplicate, so that's only said of a number that really arrived.
+  claim (result is :duplicate)
+    == (@windows.get(reading.sender) is some(found) and found.remembers(reading.number))
 
   @windows.get(reading.sender)?.judge(reading.number) else :accepted
 }
@@ -64,6 +72,19 @@ pub fn State.apply(edit self, record: Record) -> Bool {
         other == reading.sender or @windows.get(other) == (old @windows).get(other)
       }
   }
+
+  // **No false replays.** The only other numbers that it spends are those 1024 or more below it.
+  claim if result and record is :accepted(reading) {
+    every number: u64 {
+      @is_spent(reading.sender, number)
+        == ((old self).is_spent(reading.sender, number)
+          or number == reading.number
+          or reading.number - number >= 1024)
+    }
+  }
+
+  // A refused record spends nothing, and nor does a batch.
+  claim if not result or record is :drafted(_) { identical(@windows, old @windows) }
 
   // An accepted reading joins the backlog once, and a replay doesn't. A batch removes just its own.
   claim if not result { @backlog == old @backlog }
