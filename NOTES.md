@@ -17,3 +17,12 @@
 4. Jumping ahead by n leaves the same window as n steps of one.
 5. A sender is told that a number arrived only once its acceptance is on disk.
 6. Every accepted reading is passed on exactly once, and nothing else is.
+
+## Other rules
+- A sender's first number may be any, including 0, and the 1023 below it may still arrive.
+- A replay is known by its sender's id and number alone. Its payload and address don't matter.
+- Lowering `--max-senders` forgets nobody. It only keeps new senders out.
+- A batch never replaces a file in the outbox. Readings wait until that file is removed, and the
+  log says so.
+- If readings can't be passed on at a shutdown, it still exits with 0, and the next start does it.
+- While readings are being turned away, the log says why at most once a minute.
