@@ -94,7 +94,6 @@ proof fn same_bits_are_equal(a: Bits, b: Bits) {
   claim a == b
 
   prove every index in 0..word_count { a[index] == b[index] } by {
-    prove every k in 0..64 { has(a, index * 64 + k) == has(b, index * 64 + k) }
     same_bits_are_equal_words(a[index], b[index])
   }
 }
