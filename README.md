@@ -36,7 +36,7 @@ datagram is ignored. A reply is the reading's first 20 bytes, with another tag:
 A sender should resend until it gets one of those. A new reading gets no reply while the disk is
 failing, while 32 MiB of readings are waiting to be passed on, or if it's from a new sender and
 there's no room for one. There's room for a million, at about 200 bytes each, unless memory is short
-or `--max-senders` says otherwise.
+or `--max-senders` says otherwise. Passing on a full 32 MiB briefly takes about 130 MB more.
 
 ## The outbox
 Each second, new readings are passed on as a file, starting with `data/outbox/000000000001.txt`. It
@@ -50,13 +50,14 @@ has to outlast a power failure.
 - A number is judged new exactly when it's neither remembered nor 1024 or more below its sender's
   highest. Once it's accepted, no later change to the state makes it new again.
 - Accepting a number rules out only itself and those 1024 or more below it, for that sender alone.
-- An acceptance is written to the log, and no reply is sent until the log says that all of it is
-  synced. A replay changes nothing.
+- Every acceptance makes a write to the log, and no reply is sent until the log says that all of it
+  is synced. A replay changes nothing.
 - Each accepted reading joins the queue for the outbox once.
 
 ## What's only tested
-- That a restart rebuilds the windows, and so that "at most once" holds across crashes. The real
-  server is simulated with kills, power failures and a failing disk, and is also killed under load.
+- That what's in the log rebuilds the windows, and so that "at most once" holds across crashes. The
+  real server is simulated with kills, power failures and a failing disk, and is killed under load.
 - That each queued reading reaches the outbox exactly once, in those same tests.
 - The formats of datagrams, files and the log, that each reply goes to the right sender with the
-  right tag, and the limits on senders and waiting readings.
+  right tag, and the limits on senders and waiting readings. Running short of memory was only tried
+  by hand.
