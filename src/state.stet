@@ -3,6 +3,7 @@
 must only panic explicitly
 
 import bytes { Bytes }
+import ./history
 import ./protocol { Reading, Verdict }
 import ./window { Window }
 
@@ -16,8 +17,19 @@ pub type State {
 
   // How many batches have been drafted, which is also the number of the last.
   pub readonly batch_count: Size = 0,
+
+  // Every record that has been applied. Only proofs have this, so it takes no memory.
+  pub readonly log: ProofOnly<List<Record>> = proof_only([]),
 }
   claim @backlog_bytes == @backlog.sum(reading => footprint(reading))
+  // **The log decides.** A state is just what its records say, so a restart that replays them gives
+  // the same verdicts and has the same readings waiting.
+  claim every sender: u64, number: u64 {
+    @verdict(sender, number) == history.verdict(@log, sender, number)
+  }
+  claim every sender: u64 { @windows.has(sender) == history.knows(@log, sender) }
+  claim @backlog == history.backlog(@log) and @batch_count == history.batch_count(@log)
+  claim history.is_valid(@log)
 
 // About how much memory a reading takes while it waits.
 fn footprint(reading: Reading) -> Size { 64 + reading.payload.size }
@@ -35,6 +47,7 @@ pub Record is Bytes
 
 pub fn State.new() -> State {
   claim every sender: u64, number: u64 { not result.is_spent(sender, number) }
+  claim result.log.is_empty()
 
   State {}
 }
@@ -47,7 +60,14 @@ pub spec fn State.is_spent(self, sender: u64, number: u64) -> Bool {
   @windows.get(sender) is some(found) and found.is_spent(number)
 }
 
+pub spec fn State.verdict(self, sender: u64, number: u64) -> Verdict {
+  found = @windows.get(sender) else return :accepted
+  if found.is_too_old(number) { return :too_old }
+  if found.remembers(number) { :duplicate } else { :accepted }
+}
+
 pub fn State.judge(self, reading: Reading) -> Verdict {
+  claim result == history.verdict(@log, reading.sender, reading.number)
   claim (result is :accepted) == not @is_spent(reading.sender, reading.number)
 
   // A sender stops resending a duplicate, so that's only said of a number that really arrived.
@@ -59,6 +79,9 @@ pub fn State.judge(self, reading: Reading) -> Verdict {
 
 // Returns false for a record that can't follow the earlier ones, which means that a log is damaged.
 pub fn State.apply(edit self, record: Record) -> Bool {
+  claim result == history.can_follow(old @log, record)
+  claim @log == if result { old @log + [record] } else { old @log }
+
   // **At most once.** No record makes a spent number new again.
   claim every sender: u64, number: u64 {
     if (old self).is_spent(sender, number) { @is_spent(sender, number) }
@@ -97,35 +120,36 @@ pub fn State.apply(edit self, record: Record) -> Bool {
     :accepted(reading) => {
       if @judge(reading) is not :accepted { return false }
       @windows.get_or_insert(reading.sender, Window.new()).mark(reading.number)
-      @enqueue(reading)
+      enqueue(edit @backlog, edit @backlog_bytes, reading)
     }
     :drafted(count) => {
       if count > @backlog.size { return false }
       @batch_count = Size.of(@batch_count + 1) else return false
-      @dequeue(count)
+      dequeue(edit @backlog, edit @backlog_bytes, count)
     }
     :window(sender, saved) => {
       if @windows.has(sender) { return false }
       @windows[sender] = saved
     }
-    :waiting(reading) => @enqueue(reading)
+    :waiting(reading) => enqueue(edit @backlog, edit @backlog_bytes, reading)
     :batch_count(count) => @batch_count = count
   }
 
+  @log = proof_only(@log + [record])
   true
 }
 
-fn State.enqueue(edit self, reading: Reading) {
-  @backlog.push(reading)
-  @backlog_bytes = Size.of(@backlog_bytes + footprint(reading)) else panic("it fits in memory")
+fn enqueue(edit backlog: List<Reading>, edit total_bytes: Size, reading: Reading) {
+  backlog.push(reading)
+  total_bytes = Size.of(total_bytes + footprint(reading)) else panic("it fits in memory")
 }
 
-fn State.dequeue(edit self, count: Size) {
-  require count <= @backlog.size
+fn dequeue(edit backlog: List<Reading>, edit total_bytes: Size, count: Size) {
+  require count <= backlog.size
 
-  freed = @backlog[..count].sum(reading => i128(footprint(reading)))
-  @backlog_bytes = Size.of(@backlog_bytes - freed) else panic("it's part of the total")
-  @backlog.remove_range(0, count)
+  freed = backlog[..count].sum(reading => i128(footprint(reading)))
+  total_bytes = Size.of(total_bytes - freed) else panic("it's part of the total")
+  backlog.remove_range(0, count)
 }
 
 // Calls `put` with records that rebuild this state from a new one.

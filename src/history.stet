@@ -1,0 +1,73 @@
+// What a log's records mean, in the words of the spec. The server never runs this, and it shares no
+// code with `State.apply`, so that one slip can't change both.
+import ./protocol { Reading, Verdict }
+import ./state { Record }
+
+// What a sender has to be told about a number, after these records.
+pub spec fn verdict(log: [Record], sender: u64, number: u64) -> Verdict {
+  if any record in log { outdates(record, sender, number) } { return :too_old }
+  if any record in log { shows_arrival(record, sender, number) } { :duplicate } else { :accepted }
+}
+
+pub spec fn outdates(record: Record, sender: u64, number: u64) -> Bool {
+  match record {
+    :accepted(reading) => reading.sender == sender and reading.number - number >= 1024
+    :window(owner, saved) => owner == sender and saved.is_too_old(number)
+    :drafted(_) | :waiting(_) | :batch_count(_) => false
+  }
+}
+
+pub spec fn shows_arrival(record: Record, sender: u64, number: u64) -> Bool {
+  match record {
+    :accepted(reading) => reading.sender == sender and reading.number == number
+    :window(owner, saved) => owner == sender and saved.remembers(number)
+    :drafted(_) | :waiting(_) | :batch_count(_) => false
+  }
+}
+
+pub spec fn knows(log: [Record], sender: u64) -> Bool {
+  any record in log { sender_of(record) == sender }
+}
+
+pub spec fn sender_of(record: Record) -> u64? {
+  match record {
+    :accepted(reading) => reading.sender
+    :window(owner, _) => owner
+    :drafted(_) | :waiting(_) | :batch_count(_) => none
+  }
+}
+
+// The readings that aren't in a batch yet, oldest first.
+pub spec fn backlog(log: [Record]) -> [Reading] {
+  record = log.last() else return []
+  earlier = backlog(log[..log.size - 1])
+  match record {
+    :accepted(reading) | :waiting(reading) => earlier + [reading]
+    :drafted(count) => earlier[min(count, earlier.size)..]
+    :window(_, _) | :batch_count(_) => earlier
+  }
+}
+
+pub spec fn batch_count(log: [Record]) -> Int {
+  record = log.last() else return 0
+  earlier = batch_count(log[..log.size - 1])
+  match record {
+    :drafted(_) => earlier + 1
+    :batch_count(count) => count
+    :accepted(_) | :window(_, _) | :waiting(_) => earlier
+  }
+}
+
+// A restart takes a log for damaged unless each record can follow those before it.
+pub spec fn can_follow(log: [Record], record: Record) -> Bool {
+  match record {
+    :accepted(reading) => verdict(log, reading.sender, reading.number) is :accepted
+    :drafted(count) => count <= backlog(log).size and batch_count(log) < 1 << 56
+    :window(sender, _) => not knows(log, sender)
+    :waiting(_) | :batch_count(_) => true
+  }
+}
+
+pub spec fn is_valid(log: [Record]) -> Bool {
+  every at in 0..log.size { can_follow(log[..at], log[at]) }
+}
