@@ -6,6 +6,7 @@ import bytes
 import system
 import server/config
 import server/wal
+import ./history
 import ./protocol { Reading, Verdict }
 import ./state { Record, State }
 
@@ -14,6 +15,17 @@ pub shared port Journal = LoggedState { offer, batch_count, next_batch, note_dra
 const max_backlog_bytes = 32 << 20
 
 pub type LoggedState { state: State, max_senders: Size }
+  // **In step.** A change writes the one record that it applies. With no write, nothing changes.
+  claim every method {
+    wal.write.calls.size <= 1
+      and if wal.write returned _ {
+        @state.log.last() is some(record)
+          and @state.log == old @state.log + [record]
+          and every wal.write(encoded) returned _ { bytes.spells(encoded, record) }
+      } else {
+        identical(@state, old @state)
+      }
+  }
 
 // Why a new reading can't be taken in for now.
 pub table NoRoom   | explanation: Literal {
@@ -59,6 +71,32 @@ pub fn LoggedState.offer(edit self, reading: Reading) -> Verdict fails NoRoom | 
   // A replay or a failure changes nothing.
   claim if fails or result is not :accepted { identical(@state, old @state) }
 
+  // The verdict is the one that the log calls for, and the whole reading goes into the log.
+  claim if succeeds {
+    result == history.verdict(old @state.log, reading.sender, reading.number)
+  }
+
+  claim if succeeds and result is :accepted { @state.log == old @state.log + [:accepted(reading)] }
+
+  // It joins the backlog once, with its payload.
+  claim if succeeds and result is :accepted { @state.backlog == old @state.backlog + [reading] }
+  claim @state.batch_count == old @state.batch_count
+
+  // **No false replays.** It spends only its own number and those 1024 or more below it, and no
+  // other sender's verdicts change.
+  claim if succeeds and result is :accepted {
+    every sender: u64, number: u64 {
+      @state.verdict(sender, number)
+        == if sender == reading.sender and number == reading.number {
+          Verdict.duplicate
+        } else if sender == reading.sender and reading.number - number >= 1024 {
+          Verdict.too_old
+        } else {
+          (old @state).verdict(sender, number)
+        }
+    }
+  }
+
   verdict = @state.judge(reading)
   if verdict is :accepted {
     @check_room_for(reading.sender)
@@ -86,10 +124,30 @@ pub fn LoggedState.next_batch(self) -> Batch? {
 
 // Notes that the next batch, of `count` readings, has been saved as a draft.
 pub fn LoggedState.note_draft(edit self, count: Size) fails system.FsError {
+  claim if succeeds {
+    @state.log == old @state.log + [:drafted(count)]
+      and @state.backlog == (old @state.backlog)[count..]
+      and @state.batch_count == old @state.batch_count + 1
+  }
+
+  claim fails == wal.write failed _
+  claim if fails { identical(@state, old @state) }
+  claim every sender: u64, number: u64 {
+    @state.verdict(sender, number) == (old @state).verdict(sender, number)
+  }
+
+  if count > @state.backlog.size or Size.of(@state.batch_count + 1) is none {
+    panic("the batch came from next_batch")
+  }
+
   @commit(:drafted(count))
 }
 
 fn LoggedState.commit(edit self, record: Record) {
+  // A write can't be taken back, and a record that a restart refuses would stop every later start.
+  proved require history.can_follow(@state.log, record)
+  claim if succeeds { @state.log == old @state.log + [record] }
+
   _ = wal.write(bytes.encode(record))
   if not @state.apply(record) { panic("a record is checked before it's written") }
 }

@@ -10,9 +10,14 @@ import server/wal
 import ./ingest
 import ./journal { Journal }
 import ./outbox
+import ./state
 
 // Nothing is sent but the replies that have waited for the disk.
 claim never uses Udp except [net.listen_udp, Udp.receive, Udp.receive_now, ingest.answer]
+
+// The log and the state only change together, except as the log is read back at the start.
+claim never uses wal.write except [journal.LoggedState.commit]
+claim never uses state.State.apply except [journal.LoggedState.commit, journal.open]
 
 data Options is cli.Cli {
   listen: net.Address,            // where sensors send their datagrams
