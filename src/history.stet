@@ -71,3 +71,11 @@ pub spec fn can_follow(log: [Record], record: Record) -> Bool {
 pub spec fn is_valid(log: [Record]) -> Bool {
   every at in 0..log.size { can_follow(log[..at], log[at]) }
 }
+
+// Whether a restart from either log has the same senders, verdicts, backlog and count of batches.
+pub spec fn are_equivalent(a: [Record], b: [Record]) -> Bool {
+  (every sender: u64, number: u64 { verdict(a, sender, number) == verdict(b, sender, number) })
+    and (every sender: u64 { knows(a, sender) == knows(b, sender) })
+    and backlog(a) == backlog(b)
+    and batch_count(a) == batch_count(b)
+}

@@ -153,6 +153,14 @@ fn LoggedState.commit(edit self, record: Record) {
 }
 
 pub fn LoggedState.dump(self, checkpoint: wal.Checkpoint) -> Bool {
+  // The checkpoint gets all of the snapshot's records, in order, and nothing else.
+  spec records = @state.snapshot_records()
+  claim before wal.Checkpoint.put(_, encoded) {
+    records.get(wal.Checkpoint.put.calls.size) is some(record) and bytes.spells(encoded, record)
+  }
+
+  claim result and wal.Checkpoint.put.calls.size == records.size
+
   @state.snapshot(record => checkpoint.put(bytes.encode(record)))
   true
 }

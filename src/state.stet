@@ -152,7 +152,14 @@ fn dequeue(edit backlog: List<Reading>, edit total_bytes: Size, count: Size) {
   backlog.remove_range(0, count)
 }
 
-// Calls `put` with records that rebuild this state from a new one.
+// Records that rebuild this state from a new one.
+pub spec fn State.snapshot_records(self) -> [Record] {
+  @windows.entry_list().map(entry => Record.window(entry.key, entry.value))
+    + @backlog.map(reading => Record.waiting(reading))
+    + [Record.batch_count(@batch_count)]
+}
+
+// Calls `put` with each of `snapshot_records`, as `LoggedState.dump` claims.
 pub fn State.snapshot(self, put: fn(Record)) {
   for sender, each_window in @windows { put(:window(sender, each_window)) }
   for reading in @backlog { put(:waiting(reading)) }
