@@ -42,18 +42,45 @@ pub data Batch { number: Size, readings: List<Reading> }
 
 // Rebuilds the state from the log in `folder`.
 pub fn open(folder: Path, max_senders: Size) -> (wal.Writer, LoggedState) {
+  // The state has each record that was replayed, and nothing else.
+  claim if succeeds {
+    result.1.state.log.size == replay.calls.count(call => call.result == true)
+      and every replay(state, _) returned _ { state.log.is_prefix_of(result.1.state.log) }
+  }
+
+  claim if succeeds { result.1.max_senders == max_senders }
+
   var recovered = State.new()
   log = wal.open(folder, "log", encoded => {
-    recovered.apply(bytes.try_decode<Record>(encoded) else return false)
+    claim replay(_, encoded) returned result
+
+    replay(edit recovered, encoded)
   })
 
   (log, LoggedState { state: recovered, max_senders })
 }
 
+// Returns false if the log is damaged.
+fn replay(edit state: State, encoded: [u8]) -> Bool {
+  // What `commit` or `dump` wrote is applied as the record that it was.
+  claim every record: Record {
+    if bytes.spells(encoded, record) {
+      result == history.can_follow(old state.log, record)
+        and if result { state.log == old state.log + [record] }
+    }
+  }
+
+  state.apply(bytes.try_decode<Record>(encoded) else return false)
+}
+
 // Syncs the log and keeps it short, until it's canceled.
 pub fn run_writer() {
   wal.run_writer(
-    checkpoint => Journal.dump(checkpoint),
+    checkpoint => {
+      claim Journal.dump.calls.size == 1
+
+      Journal.dump(checkpoint)
+    },
     encoded => bytes.try_decode<Record>(encoded) is not none,
   )
 }

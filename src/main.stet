@@ -18,6 +18,7 @@ claim never uses Udp except [net.listen_udp, Udp.receive, Udp.receive_now, inges
 // The log and the state only change together, except as the log is read back at the start.
 claim never uses wal.write except [journal.LoggedState.commit]
 claim never uses state.State.apply except [journal.LoggedState.commit, journal.open]
+claim never uses wal.Checkpoint.put except [journal.LoggedState.dump]
 
 data Options is cli.Cli {
   listen: net.Address,            // where sensors send their datagrams
