@@ -55,8 +55,24 @@ fn answer(socket: net.Socket, arrivals: [Arrival]) -> LogLine? {
   claim before wal.wait_synced(position) { last wal.last_seq returned position }
   claim before Udp.reply { wal.wait_synced returned true }
 
+  // Each arrival is offered once, in order and as it came.
+  claim Journal.offer.calls.map(call => call.args.reading) == arrivals.map(each => each.reading)
+
+  // Each verdict goes once to the address that its reading came from, and nothing else is sent.
+  claim before Udp.reply(_, peer, datagram) {
+    replies_owed(arrivals, Journal.offer.calls).get(Udp.reply.calls.size) == (peer, datagram)
+  }
+
+  claim if wal.wait_synced returned true {
+    Udp.reply.calls.size == replies_owed(arrivals, Journal.offer.calls).size
+  }
+
   var replies = List<Reply>(), problem: LogLine? = none
-  for arrival in arrivals {
+  for at, arrival in arrivals {
+    invariant Journal.offer.calls.size == at
+    invariant replies.map(reply => (reply.peer, reply.datagram[..]))
+      == replies_owed(arrivals, Journal.offer.calls)
+
     verdict = Journal.offer(arrival.reading) catch e {
       problem = "{e}"
       continue
@@ -68,4 +84,13 @@ fn answer(socket: net.Socket, arrivals: [Arrival]) -> LogLine? {
   if not wal.wait_synced(wal.last_seq()) { return "the log wasn't synced" }
   for reply in replies { _ = Udp.reply(socket, reply.peer, reply.datagram) }
   problem
+}
+
+// The addresses and datagrams for those of the offers that got a verdict.
+spec fn replies_owed(arrivals: [Arrival], offers: [CallOf<Journal.offer>]) -> [(net.Peer, [u8])] {
+  offer = offers.last() else return []
+  earlier = replies_owed(arrivals, offers[..offers.size - 1])
+  arrival = arrivals.get(offers.size - 1) else return earlier
+  verdict = offer.result else return earlier
+  earlier + [(arrival.peer, protocol.reply_bytes(arrival.reading, verdict))]
 }

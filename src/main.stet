@@ -14,6 +14,7 @@ import ./state
 
 // Nothing is sent but the replies that have waited for the disk.
 claim never uses Udp except [net.listen_udp, Udp.receive, Udp.receive_now, ingest.answer]
+claim never uses Journal.offer except [ingest.answer]
 
 // The log and the state only change together, except as the log is read back at the start.
 claim never uses wal.write except [journal.LoggedState.commit]
