@@ -140,10 +140,19 @@ fn LoggedState.check_room_for(self, sender: u64) fails NoRoom {
   if not config.has_memory_for_growth() { fail :low_memory }
 }
 
-pub fn LoggedState.batch_count(self) -> Size { @state.batch_count }
+pub fn LoggedState.batch_count(self) -> Size {
+  claim result == history.batch_count(@state.log)
+
+  @state.batch_count
+}
 
 // Returns none if no reading is waiting.
 pub fn LoggedState.next_batch(self) -> Batch? {
+  claim (result is none) == @state.backlog.is_empty()
+  claim if result is some(batch) {
+    batch.readings == @state.backlog and batch.number == @state.batch_count + 1
+  }
+
   if @state.backlog.is_empty() { return none }
   number = Size.of(@state.batch_count + 1) else panic("there's at most a batch a second")
   Batch { number, readings: @state.backlog }

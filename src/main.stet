@@ -21,6 +21,18 @@ claim never uses wal.write except [journal.LoggedState.commit]
 claim never uses state.State.apply except [journal.LoggedState.commit, journal.open]
 claim never uses wal.Checkpoint.put except [journal.LoggedState.dump]
 
+// Readings leave the backlog, and files are written, in no other way.
+claim never uses Journal.note_draft except [outbox.pass_on]
+
+claim never uses files except [
+  files.read,
+  wal.Wal,
+  journal.open,
+  journal.run_writer,
+  io.make_folders,
+  outbox.pass_on,
+]
+
 data Options is cli.Cli {
   listen: net.Address,            // where sensors send their datagrams
   data: cli.File,                 // the folder for the log and the outbox

@@ -31,8 +31,39 @@ pub fn run(folder: Path) {
 
 // Passes on all the readings that are waiting. Only one task may call this at a time.
 pub fn pass_on(folder: Path) {
-  // Readings leave the backlog only once their draft is on disk.
+  // Only the last draft is ever looked for, so it has to be out before another is begun.
+  claim before Journal.next_batch {
+    last Journal.batch_count returned number and publish(folder, number) returned _
+  }
+
+  // A draft is the whole of the next batch, under that batch's number.
+  claim before io.save(path, text, durable) {
+    last Journal.next_batch returned some(batch)
+      and path == draft_path(folder, batch.number)
+      and text == batch.readings.flat_map(reading => line_of(reading))
+      and durable
+  }
+
+  // Readings leave the backlog only once their draft is on disk, and only those that are in it.
   claim before Journal.note_draft { io.save returned _ }
+  claim before Journal.note_draft(count) {
+    not Journal.note_draft called
+      and last Journal.next_batch returned some(batch)
+      and count == batch.readings.size
+  }
+
+  // A draft that the log doesn't know of is never seen, since its readings are still waiting.
+  claim before publish(_, number) {
+    Journal.batch_count returned number
+      or (Journal.note_draft returned _
+        and last Journal.next_batch returned some(batch)
+        and number == batch.number)
+  }
+
+  claim if succeeds {
+    Journal.next_batch called
+      and after Journal.next_batch returned some(batch) { publish(folder, batch.number) returned _ }
+  }
 
   publish(folder, Journal.batch_count())  // A crash or a failure may have left the last as a draft.
   batch = Journal.next_batch() else return
@@ -45,6 +76,12 @@ fn publish(folder: Path, number: Size) {
   // A batch is only seen once a crash can't undo its readings, or the note of its draft.
   claim before wal.wait_synced(position) { last wal.last_seq returned position }
   claim before io.rename_new { wal.wait_synced returned true }
+
+  // It succeeds only if the draft was gone already, or has been renamed for good.
+  claim before io.rename_new(from, _, durable) { from == draft_path(folder, number) and durable }
+  claim if succeeds {
+    io.exists(draft_path(folder, number)) returned false or io.rename_new returned _
+  }
 
   draft = draft_path(folder, number)
   if not io.exists(draft) { return }
@@ -61,4 +98,9 @@ fn lines(readings: [Reading]) -> Text {
   }
 
   text
+}
+
+// A line of a batch, as README.md describes it.
+spec fn line_of(reading: Reading) -> [u8] {
+  "{reading.sender} {reading.number} ".bytes + codec.hex_of(reading.payload) + "\n".bytes
 }
