@@ -124,6 +124,14 @@ pub fn LoggedState.offer(edit self, reading: Reading) -> Verdict fails NoRoom | 
     }
   }
 
+  // A replay always gets its verdict. A new reading does if there's room and the log takes it.
+  claim if fails {
+    not (old @state).is_spent(reading.sender, reading.number)
+      and (wal.write failed _ or not (old self).has_room_for(reading.sender))
+  }
+
+  claim if succeeds and result is :accepted { (old self).has_room_for(reading.sender) }
+
   verdict = @state.judge(reading)
   if verdict is :accepted {
     @check_room_for(reading.sender)
@@ -131,6 +139,13 @@ pub fn LoggedState.offer(edit self, reading: Reading) -> Verdict fails NoRoom | 
   }
 
   verdict
+}
+
+// The limits that README.md gives.
+spec fn LoggedState.has_room_for(self, sender: u64) -> Bool {
+  @state.backlog.sum(reading => 64 + reading.payload.size) < 32 * 1024 * 1024
+    and (history.knows(@state.log, sender)
+      or (@state.sender_count() < @max_senders and not config.has_memory_for_growth returned false))
 }
 
 fn LoggedState.check_room_for(self, sender: u64) fails NoRoom {

@@ -192,6 +192,44 @@ test "at the limit on senders, a new one is turned away and the known ones carry
   })
 }
 
+fn start_with_max_senders(limit: Int) {
+  start(flags.map(flag => "{flag}") + ["--max-senders", "{limit}"])
+}
+
+test "a lower limit on senders forgets nobody, and only keeps new ones out" {
+  with_server(() => {
+    for sender in 1..=3 { expect send(u64(sender), 1) == "ACK1" }
+    if each(false, true) { wait(2h) }  // The windows come back from records, or from a checkpoint.
+    kill()
+
+    // Each start after a kill makes a checkpoint, so the second shows what the first one kept.
+    for number in 2..=3 {
+      start_with_max_senders(1)
+      for sender in 1..=3 {
+        expect send(u64(sender), 1) == "DUP1" and send(u64(sender), u64(number)) == "ACK1"
+      }
+
+      expect send(4, 1) == ""
+      kill()
+    }
+
+    start_with_max_senders(4)
+    expect send(4, 1) == "ACK1" and send(5, 1) == ""
+  })
+}
+
+test "while readings are turned away, the log says why once a minute" {
+  scenarios.run(main, settings: flags + ["--max-senders", "0"], () => {
+    since = checkpoint()
+    for _ in 0..15 {
+      expect send(7, 1) == ""
+      wait(10s)
+    }
+
+    expect since.log_lines().count(line => line.contains("turning readings away")) == 3
+  })
+}
+
 test "a full backlog turns readings away until the outbox works again" {
   set_time_limit(120s)
   with_server(() => {
