@@ -1,68 +1,23 @@
 // Runs the built server on real sockets and a real disk, with the largest datagram and many
 // senders, and kills it under load. Its path is in PROGRAM, and a free port is in PORT.
 import exec
-import io
 import net
 import settings
-import tasks
+import ./driver { connect, launch, outbox_lines, receive, send, start_server }
 
 const sender_count = 50_000
 const burst_size = 100  // A divisor of sender_count, and small enough for a socket's buffer.
 const largest_payload_size = 65_487
-
-fn launch(port: net.Port) -> exec.Child {
-  program = Env.get("PROGRAM") else panic("PROGRAM isn't set")
-  command = exec.any_program(program, ["--listen", "127.0.0.1:{port}", "--data", "data"])
-  :started(server) = exec.start(command, exec.Start { output: :pipe, error: :inherit })
-    else panic("the server didn't start")
-  server
-}
-
-fn start_server(port: net.Port) -> exec.Child {
-  server = launch(port)
-  if Exec.stream(server, :output)?.next() is none { panic("the server didn't start") }
-  server
-}
-
-fn connect(port: net.Port) -> net.Socket {
-  :ok(socket) = Udp.connect("127.0.0.1", port) else panic("couldn't open a socket")
-  socket
-}
-
-// Every sender's reading has the number 1.
-fn send(socket: net.Socket, sender: Int, payload: [u8] = "x") {
-  _ = Udp.write(socket, concat(["TLM1", u64(sender).be_bytes(), u64(1).be_bytes(), payload]))
-}
-
-// Returns the tag of the next reply.
-fn receive(socket: net.Socket) -> Text {
-  var reply = List<u8>()
-  if tasks.limit_waits(30s, () => Udp.receive(socket, edit reply, 20)) is not :ok(_, _) {
-    panic("there was no reply")
-  }
-
-  reply[..4].utf8_lossy()
-}
 
 // Sends a reading from each sender in a range, and checks the replies.
 fn send_all(socket: net.Socket, from: Int, to: Int, allowed_tags: [Str]) {
   for first in from..to by burst_size {
     for sender in first..first + burst_size { send(socket, sender) }
     for _ in 0..burst_size {
-      tag = receive(socket)
+      tag = receive(socket).tag
       if not allowed_tags.has(tag) { panic("{tag} was a reply to the burst from {first}") }
     }
   }
-}
-
-fn outbox_lines() -> List<Text> {
-  var lines = List<Text>()
-  for name in io.list_names("data/outbox") {
-    if not name.ends_with(".txt") { continue }
-    for line in io.read_text("data/outbox/{name}").lines() { lines.push(line) }
-  }
-
-  lines
 }
 
 fn main() {
@@ -72,7 +27,7 @@ fn main() {
 
   socket = connect(port)
   send(socket, sender_count, List.filled(largest_payload_size, u8(0xab)))
-  if receive(socket) != "ACK1" { panic("the largest reading was refused") }
+  if receive(socket).tag != "ACK1" { panic("the largest reading was refused") }
 
   // The kill comes while a burst is on its way, so each of those may or may not be accepted.
   half = sender_count / 2

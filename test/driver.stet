@@ -1,0 +1,52 @@
+// Starts the built server and plays its sensors, for the scripts beside this file.
+import exec
+import io
+import net
+import tasks
+
+pub data Reply { tag: Text, sender: Int }
+
+pub fn launch(port: net.Port, options: exec.Start = exec.Start { error: :inherit }) -> exec.Child {
+  program = Env.get("PROGRAM") else panic("PROGRAM isn't set")
+  command = exec.any_program(program, ["--listen", "127.0.0.1:{port}", "--data", "data"])
+  :started(server) = exec.start(command, exec.Start { ..options, output: :pipe })
+    else panic("the server didn't start")
+  server
+}
+
+pub fn start_server(
+  port: net.Port,
+  options: exec.Start = exec.Start { error: :inherit },
+) -> exec.Child {
+  server = launch(port, options)
+  if Exec.stream(server, :output)?.next() is none { panic("the server didn't start") }
+  server
+}
+
+pub fn connect(port: net.Port) -> net.Socket {
+  :ok(socket) = Udp.connect("127.0.0.1", port) else panic("couldn't open a socket")
+  socket
+}
+
+pub fn send(socket: net.Socket, sender: Int, payload: [u8] = "x", number: u64 = 1) {
+  _ = Udp.write(socket, concat(["TLM1", u64(sender).be_bytes(), number.be_bytes(), payload]))
+}
+
+pub fn receive(socket: net.Socket) -> Reply {
+  var reply = List<u8>()
+  if tasks.limit_waits(30s, () => Udp.receive(socket, edit reply, 20)) is not :ok(_, _) {
+    panic("there was no reply")
+  }
+
+  Reply { tag: reply[..4].utf8_lossy(), sender: Int(reply.be64(4) else panic("a reply was short")) }
+}
+
+pub fn outbox_lines() -> List<Text> {
+  var lines = List<Text>()
+  for name in io.list_names("data/outbox") {
+    if not name.ends_with(".txt") { continue }
+    for line in io.read_text("data/outbox/{name}").lines() { lines.push(line) }
+  }
+
+  lines
+}

@@ -1,0 +1,69 @@
+// Gives the built server little memory, which a scene can't do, and adds senders until some are
+// turned away.
+import exec
+import io
+import net
+import settings
+import ./driver { connect, outbox_lines, receive, send, start_server }
+
+const burst_size = 100
+const known_sender = 0
+
+// At about 200 bytes each, the first number of senders fits easily in 16 MB, and the second can't.
+const min_senders = 10_000
+const max_senders = 100_000
+
+// Sends a reading from each of a burst of new senders, and returns those that got no reply. Replies
+// come in order, so the reply to a replay marks the end of the burst.
+fn send_burst(socket: net.Socket, first: Int) -> List<Int> {
+  var unanswered = List.filled_by(burst_size, i => first + i)
+  for sender in unanswered { send(socket, sender) }
+  send(socket, known_sender)
+  loop {
+    reply = receive(socket)
+    if reply.sender == known_sender and reply.tag == "DUP1" { return unanswered }
+    if reply.tag != "ACK1" { panic("a new sender was told {reply.tag}") }
+    unanswered.retain(sender => sender != reply.sender)
+  }
+}
+
+fn expect_reply(socket: net.Socket, sender: Int, number: u64, tag: Str) {
+  send(socket, sender, number: number)
+  reply = receive(socket)
+  if reply.sender != sender or reply.tag != tag { panic("sender {sender} wasn't told {tag}") }
+}
+
+fn main() {
+  port = settings.port("PORT") else panic("PORT isn't set")
+  server = start_server(port, exec.Start {
+    settings: [exec.EnvVar { name: "STET_MEMORY", value: "16M" }],
+    error: :file("server.log", :truncate),
+  })
+
+  socket = connect(port)
+  expect_reply(socket, known_sender, 1, "ACK1")
+  var sender_count = 1, refused = List<Int>()
+  while refused.is_empty() {
+    if sender_count > max_senders { panic("no sender was turned away") }
+    refused = send_burst(socket, sender_count)
+    sender_count += burst_size
+  }
+
+  if sender_count < min_senders { panic("only {sender_count} senders had room") }
+  expect_reply(socket, known_sender, 2, "ACK1")
+  if exec.stop(server, :term, 30s) is not :exited(0) { panic("the server didn't stop cleanly") }
+  if not io.read_text("server.log").contains("no memory for another sender") {
+    panic("the log didn't say why")
+  }
+
+  // A refusal spends nothing, so with more memory the same readings are accepted.
+  restarted = start_server(port)
+  for sender in sender_count - burst_size..sender_count {
+    expect_reply(socket, sender, 1, if refused.has(sender) { "ACK1" } else { "DUP1" })
+  }
+
+  if exec.stop(restarted, :term, 30s) is not :exited(0) { panic("the server didn't stop cleanly") }
+  var expected = List.filled_by(sender_count, sender => "{sender} 1 78")
+  expected.push("{known_sender} 2 78")
+  if outbox_lines().sorted() != expected.sorted() { panic("a reading wasn't passed on just once") }
+}
