@@ -2,19 +2,43 @@
 // its disk fail at each of its steps.
 import tasks
 import server/scenarios { kill, power_loss, remove_file, send_sigterm, start, wait, write_file }
-import ./helpers { batch_path, flags, send, take_outbox }
+import ./helpers { Id, batch_path, expected_tag, flags, send, take_outbox }
 import ./main
 
-type Id = (u64, u64)
-
 // What the sensors and the reader have seen, which no crash of the server takes back.
-shared port Witness = Seen { note_reply, note_lines, acknowledged, confirmed, lines }
+shared port Witness = Seen {
+  note_send,
+  note_reply,
+  note_lines,
+  acknowledged,
+  confirmed,
+  firsts,
+  passed_on,
+}
 
-type Seen { replies: List<(Id, Text)> = [], taken: List<Text> = [] }
+// `earlier` is what the sensors knew had arrived when a reading was first sent.
+data FirstSend { id: Id, earlier: List<Id> }
+
+type Seen {
+  first_sends: List<FirstSend> = [],
+  replies: List<(Id, Text)> = [],
+  taken: List<Id> = [],
+}
+
+fn Seen.note_send(edit self, id: Id) {
+  if @first_sends.any(first => first.id == id) { return }
+  @first_sends.push(FirstSend { id, earlier: @confirmed() })
+}
 
 fn Seen.note_reply(edit self, id: Id, tag: Text) { @replies.push((id, tag)) }
 
-fn Seen.note_lines(edit self, lines: List<Text>) { @taken.extend(lines) }
+fn Seen.note_lines(edit self, lines: List<Text>) {
+  for line in lines {
+    first =
+      @first_sends.first_where(each => line_of(each.id) == line) else panic("no sensor sent {line}")
+    @taken.push(first.id)
+  }
+}
 
 fn Seen.acknowledged(self) -> List<Id> {
   @replies.filter(((_, tag)) => tag == "ACK1").map(((id, _)) => id)
@@ -24,19 +48,49 @@ fn Seen.confirmed(self) -> List<Id> {
   @replies.filter(((_, tag)) => tag is "ACK1" | "DUP1").map(((id, _)) => id)
 }
 
-fn Seen.lines(self) -> List<Text> { @taken }
+fn Seen.firsts(self) -> List<FirstSend> { @first_sends }
+
+fn Seen.passed_on(self) -> List<Id> { @taken }
 
 with scenarios, Witness = Seen {}
 
 fn nothing_is_accepted_twice() -> Bool {
   acknowledged = Witness.acknowledged()
-  lines = Witness.lines()
-  Set.of(acknowledged).size == acknowledged.size and Set.of(lines).size == lines.size
+  passed_on = Witness.passed_on()
+  Set.of(acknowledged).size == acknowledged.size and Set.of(passed_on).size == passed_on.size
 }
 
+// Each line was new, and not too old, after those above it. And it's below every reading that was
+// known to have arrived before it was sent.
+fn outbox_is_in_order() -> Bool {
+  passed_on = Witness.passed_on()
+  Witness.firsts().all(first => {
+    at = passed_on.find(first.id) else return true
+    above = passed_on[..at]
+    expected_tag(above, first.id) == "ACK1" and first.earlier.all(id => above.has(id))
+  })
+}
+
+fn with_watched_server(scene: fn()) {
+  scenarios.run(main.main, settings: flags, () => {
+    always(nothing_is_accepted_twice, () => always(outbox_is_in_order, scene))
+  })
+}
+
+fn payload_of(id: Id) -> u8 { u8.wrap(id.0 +% id.1) }
+
+fn line_of(id: Id) -> Text { "{id.0} {id.1} {Int(payload_of(id)).hex(2)}" }
+
 // Each try has a socket of its own, so that a late reply isn't taken for a later try's.
-fn try_sending(id: Id) {
-  Witness.note_reply(id, send(id.0, id.1, "x", link: "radio {Random.below(1 << 60)}"))
+fn try_sending(id: Id) -> Text {
+  earlier = Witness.confirmed()
+  Witness.note_send(id)
+  tag = send(id.0, id.1, [payload_of(id)], link: "radio {Random.below(1 << 60)}")
+  Witness.note_reply(id, tag)
+
+  // No crash moves a window back.
+  expect expected_tag(earlier, id) != "OLD1" or tag is "OLD1" | ""
+  tag
 }
 
 fn empty_outbox() {
@@ -44,25 +98,37 @@ fn empty_outbox() {
   Witness.note_lines(take_outbox())
 }
 
-fn line_of(id: Id) -> Text { "{id.0} {id.1} 78" }
-
-// Sends every reading again, and expects each to have been passed on once in all.
+// Sends every reading again, and expects each to have been passed on once in all, unless it was too
+// old before it arrived.
 fn expect_exactly_once(ids: [Id]) {
   // Whatever a sensor was told had arrived is passed on with no help from it.
   confirmed = Witness.confirmed()
   power_loss()
   start([])
   empty_outbox()
-  expect confirmed.all(id => Witness.lines().has(line_of(id)))
+  var accepted = Witness.passed_on()
+  expect confirmed.all(id => accepted.has(id))
 
-  for id in ids { try_sending(id) }
+  // The outbox has now had all that was accepted, so it says just what each reply has to be.
+  for id in ids {
+    expected = expected_tag(accepted, id)
+    expect try_sending(id) == expected
+    if expected == "ACK1" { accepted.push(id) }
+  }
+
   empty_outbox()
-  expect Witness.lines().sorted() == ids.map(line_of).sorted()
+  expect Witness.passed_on() == accepted
+}
+
+// In the first three, no number leaves its window. In the others, the second pushes the first out,
+// and the last is the lowest that's still inside.
+fn each_three_readings() -> List<Id> {
+  if each(false, true) { [(7, 1), (7, 1025), (7, 2)] } else { [(7, 1), (7, 900), (8, 1)] }
 }
 
 test "whatever fails, no number is accepted twice and no reading is lost" {
-  ids: List<Id> = [(7, 1), (7, 900), (8, 1)]
-  scenarios.run(main.main, settings: flags, () => always(nothing_is_accepted_twice, () => {
+  ids = each_three_readings()
+  with_watched_server(() => {
     simulate(() => {
       _ = tasks.map([ids[0], ids[0], ids[1]], try_sending)
       empty_outbox()
@@ -71,13 +137,13 @@ test "whatever fails, no number is accepted twice and no reading is lost" {
     })
 
     expect_exactly_once(ids)
-  }))
+  })
 }
 
 test "the same holds if it fails as it recovers or shuts down" {
-  ids: List<Id> = [(7, 1), (7, 900), (8, 1)]
-  scenarios.run(main.main, settings: flags, () => always(nothing_is_accepted_twice, () => {
-    try_sending(ids[0])
+  ids = each_three_readings()
+  with_watched_server(() => {
+    _ = try_sending(ids[0])
     simulate(() => {
       kill()
       start([])
@@ -88,24 +154,37 @@ test "the same holds if it fails as it recovers or shuts down" {
     })
 
     expect_exactly_once(ids)
-  }))
+  })
 }
 
 test "the same holds if it fails as it makes a checkpoint" {
-  ids: List<Id> = [(7, 1), (7, 900), (8, 1)]
-  scenarios.run(main.main, settings: flags, () => always(nothing_is_accepted_twice, () => {
+  ids = each_three_readings()
+  with_watched_server(() => {
     // With a file in the outbox's way, the checkpoint finds one reading drafted and one waiting.
     write_file(batch_path(1), "")
-    try_sending(ids[0])
+    _ = try_sending(ids[0])
     wait(2s)
-    try_sending(ids[1])
+    _ = try_sending(ids[1])
 
     simulate(() => {
       wait(61m, jumps: 3)  // The log makes a checkpoint after an hour.
-      try_sending(ids[2])
+      _ = try_sending(ids[2])
     })
 
     remove_file(batch_path(1))
     expect_exactly_once(ids)
-  }))
+  })
+}
+
+test "the same holds as a window jumps ahead, with readings that come out of order" {
+  // The jump to 5000 clears the window. After it, 3977 is just inside and 3976 is just outside.
+  ids: List<Id> = [(8, 70), (7, 900), (7, 3), (7, 5000), (7, 3977), (7, 3976), (7, 900), (8, 5)]
+  with_watched_server(() => {
+    simulate(() => {
+      for id in ids { _ = try_sending(id) }
+      empty_outbox()
+    })
+
+    expect_exactly_once(ids)
+  })
 }

@@ -4,6 +4,18 @@ import server/scenarios { read_file, remove_file, udp_connect_to, write_bytes }
 
 pub const flags: [Str] = ["--listen", "127.0.0.1:8090", "--data", "data"]
 
+// A sender and a number.
+pub type Id = (u64, u64)
+
+// The spec's rules, over a list of all that was ever accepted.
+pub fn expected_tag(accepted: [Id], id: Id) -> Text {
+  if accepted.any(((sender, number)) => sender == id.0 and i128(number) - id.1 >= 1024) {
+    return "OLD1"
+  }
+
+  if accepted.has(id) { "DUP1" } else { "ACK1" }
+}
+
 fn header(tag: Str, sender: u64, number: u64) -> List<u8> {
   concat([tag, sender.be_bytes(), number.be_bytes()])
 }
