@@ -127,10 +127,15 @@ pub fn LoggedState.offer(edit self, reading: Reading) -> Verdict fails NoRoom | 
   // A replay always gets its verdict. A new reading does if there's room and the log takes it.
   claim if fails {
     not (old @state).is_spent(reading.sender, reading.number)
-      and (wal.write failed _ or not (old self).has_room_for(reading.sender))
+      and (wal.write failed _
+        or not (old self).has_room_for(reading.sender)
+        or (not (old @state).knows(reading.sender) and config.has_memory_for_growth returned false))
   }
 
-  claim if succeeds and result is :accepted { (old self).has_room_for(reading.sender) }
+  claim if succeeds and result is :accepted {
+    (old self).has_room_for(reading.sender)
+      and ((old @state).knows(reading.sender) or config.has_memory_for_growth returned true)
+  }
 
   verdict = @state.judge(reading)
   if verdict is :accepted {
@@ -144,8 +149,7 @@ pub fn LoggedState.offer(edit self, reading: Reading) -> Verdict fails NoRoom | 
 // The limits that README.md gives.
 spec fn LoggedState.has_room_for(self, sender: u64) -> Bool {
   @state.backlog.sum(reading => 64 + reading.payload.size) < 32 * 1024 * 1024
-    and (history.knows(@state.log, sender)
-      or (@state.sender_count() < @max_senders and not config.has_memory_for_growth returned false))
+    and (history.knows(@state.log, sender) or @state.sender_count() < @max_senders)
 }
 
 fn LoggedState.check_room_for(self, sender: u64) fails NoRoom {
