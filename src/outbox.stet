@@ -31,6 +31,8 @@ pub fn run(folder: Path) {
 
 // Passes on all the readings that are waiting. Only one task may call this at a time.
 pub fn pass_on(folder: Path) {
+  claim never uses files except [files.read, wal.Wal, io.save, io.rename_new]
+
   // Only the last draft is ever looked for, so it has to be out before another is begun.
   claim before Journal.next_batch {
     last Journal.batch_count returned number and publish(folder, number) returned _
