@@ -8,6 +8,10 @@
   never forgotten and numbers don't wrap. A sensor that loses its counter needs a new id.
 - **Where is a reading passed on to?** The spec doesn't say. It goes into a folder of files, since
   that can be done exactly once through a crash, whatever reads them.
+- **Must rule 1 outlast a disk that damages what it has synced?** Damaged data normally stops the
+  start. But after a crash, damage in the last sync's records, or a log that has lost its end, looks
+  like a write that the crash tore. Those records are dropped and the log says so, and their numbers
+  can be accepted again. Telling the two apart would take a second sync before each reply.
 
 ## Rules that must always hold
 1. A sender's number is accepted at most once, even across crashes and restarts.
@@ -21,6 +25,9 @@
 ## Other rules
 - A sender's first number may be any, including 0, and the 1023 below it may still arrive.
 - A replay is known by its sender's id and number alone. Its payload and address don't matter.
+- A reading that's turned away spends nothing, so its number can be accepted later.
+- Short memory only keeps new senders out. Known senders' readings may still fill the 32 MiB.
+- A start that's stopped by damage leaves the log as it is.
 - Lowering `--max-senders` forgets nobody. It only keeps new senders out.
 - A batch never replaces a file in the outbox. Readings wait until that file is removed, and the
   log says so.

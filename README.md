@@ -46,18 +46,50 @@ since the server never does, and leave hidden files alone. Sync the folder after
 has to outlast a power failure.
 
 ## What's proved
+**Windows**
 - Shifting a window by n gives the same bits as n shifts of one, for every n.
-- A number is judged new exactly when it's neither remembered nor 1024 or more below its sender's
-  highest. Once it's accepted, no later change to the state makes it new again.
+- A number is too old exactly when it's 1024 or more below one that its sender has had accepted.
+  Otherwise it's a duplicate exactly when it was accepted before, and new if it wasn't.
 - Accepting a number rules out only itself and those 1024 or more below it, for that sender alone.
-- Every acceptance makes a write to the log, and no reply is sent until the log says that all of it
-  is synced. A replay changes nothing.
-- Each accepted reading joins the queue for the outbox once.
+  Nothing makes it new again, and a replay changes nothing.
+
+**Crashes**
+- Each change writes the one record that it applies, and a start applies each record that it reads
+  back. A checkpoint gives the same verdicts and waiting readings as the records that it replaces.
+- So a restart never accepts a number whose acceptance was synced, and has the same readings waiting
+  as its records left. None of those records is refused, wherever the crash cut the log short.
+
+**Replies**
+- No reply is sent until the log says that all of it is synced. Then each verdict is sent once, with
+  its own tag, sender and number, to the address that came with the reading.
+- Datagrams are parsed and replies are laid out as described above.
+- A new reading is turned away exactly when the log refuses it, or one of the limits above is
+  reached. A replay is never turned away.
+
+**The outbox**
+- Each accepted reading joins the queue for the outbox once, with its payload.
+- Readings leave the queue only once a draft is saved with just their lines, in the order that they
+  were accepted. It's renamed into view only after the log has synced a note of it, and before the
+  next draft is begun.
+
+## Where the proofs stop
+The proofs about crashes (src/recovery.stet) take it as given that a start reads back the last
+checkpoint, and then the records that followed it, in order and at least up to the last sync. That's
+the job of the log's library and the disk, and NOTES.md has the one case that's known to break it.
+The claims about a window and a change hold for calls that return. If one panics, the server stops.
 
 ## What's only tested
-- That what's in the log rebuilds the windows, and so that "at most once" holds across crashes. The
-  real server is simulated with kills, power failures and a failing disk, and is killed under load.
-- That each queued reading reaches the outbox exactly once, in those same tests.
-- The formats of datagrams, files and the log, that each reply goes to the right sender with the
-  right tag, and the limits on senders and waiting readings. Running short of memory was only tried
-  by hand.
+- That the log does give back what it was given, that main puts these parts together, and so that
+  the running server keeps "at most once". The real server is simulated with a kill, a power failure
+  or a failing disk at each of its steps, while windows slide. It's also compared with a plain list
+  through restarts and checkpoints, and is killed under load.
+- That the steps of a batch add up to each reading being passed on exactly once and in order,
+  through crashes, in those same tests. So are the files' names, and that batches keep coming.
+- That each datagram is taken from the socket along with its own address.
+- That a shortage of memory is noticed. The built server is run in 16 MB until it turns new
+  senders away. The figures for memory above were only measured by hand.
+- A restart with a lower `--max-senders`, the exit codes 2, 3 and 4, and what's logged.
+
+## What's checked at run time
+Each record's checksum is checked at a start, along with whether it can follow those before it. A
+batch is checked to be no larger than the queue before its note is written.
