@@ -57,6 +57,22 @@ test "the server stops at once when it's told to" {
   })
 }
 
+test "a reading that's being synced at a shutdown is acknowledged" {
+  with_server(() => {
+    since = checkpoint()
+    set_disk_fault(:slow(200ms))
+    tasks.all(
+      () => { expect send(7, 1) == "ACK1" },
+      () => {
+        wait(50ms)
+        send_sigterm()
+      },
+    )
+
+    expect since.exit_codes() == [0] and not since.was_logged("turning readings away")
+  })
+}
+
 test "every window outlasts a kill, a power failure and a shutdown" {
   with_server(() => {
     expect send(7, 2000) == "ACK1" and send(7, 977) == "ACK1" and send(8, 0) == "ACK1"
