@@ -73,6 +73,33 @@ test "a reading that's being synced at a shutdown is acknowledged" {
   })
 }
 
+test "wherever a shutdown comes, just the readings that were acknowledged are passed on" {
+  // The readings come during each other's syncs, and as the first batch is being passed on.
+  stop_after = 100ms * each(0..20)
+  with_server(() => {
+    since = checkpoint()
+    set_disk_fault(:slow(100ms))
+    (tags, _) = tasks.all(
+      () => tasks.map_index(20, i => {
+        wait(70ms * i)
+        send(7, u64(i), link: "radio {i}")
+      }),
+      () => {
+        wait(stop_after)
+        send_sigterm()
+      },
+    )
+
+    var acknowledged = List<Text>()
+    for number, tag in tags {
+      if tag == "ACK1" { acknowledged.push("7 {number} ") }
+    }
+
+    expect take_outbox() == acknowledged
+    expect since.exit_codes() == [0] and not since.was_logged("turning readings away")
+  })
+}
+
 test "every window outlasts a kill, a power failure and a shutdown" {
   with_server(() => {
     expect send(7, 2000) == "ACK1" and send(7, 977) == "ACK1" and send(8, 0) == "ACK1"
