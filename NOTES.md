@@ -31,5 +31,6 @@
 - Lowering `--max-senders` forgets nobody. It only keeps new senders out.
 - A batch never replaces a file in the outbox. Readings wait until that file is removed, and the
   log says so.
+- A shutdown waits up to 5 s for the disk, so as to answer the readings that it has taken in.
 - If readings can't be passed on at a shutdown, it still exits with 0, and the next start does it.
 - While readings are being turned away, the log says why at most once a minute.

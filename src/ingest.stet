@@ -16,7 +16,9 @@ data Reply { peer: net.Peer, datagram: List<u8> }
 pub fn serve(socket: net.Socket) {
   var next_warning = Clock.monotonic()
   while receive_burst(socket) is some(arrivals) {
-    if answer(socket, arrivals) is some(problem) and Clock.monotonic() >= next_warning {
+    // A shutdown lets the burst finish, so that what was accepted is acknowledged.
+    outcome = as_cleanup(() => answer(socket, arrivals))
+    if outcome is some(problem) and Clock.monotonic() >= next_warning {
       Log.line("turning readings away: {problem}")
       next_warning = Clock.monotonic() + warning_interval
     }

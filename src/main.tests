@@ -73,6 +73,22 @@ test "a reading that's being synced at a shutdown is acknowledged" {
   })
 }
 
+test "a shutdown gives up on a reply if the disk takes too long" {
+  with_server(() => {
+    since = checkpoint()
+    set_disk_fault(:slow(6s))
+    expect send(7, 1) == ""
+
+    // Only that sync is slow. The last batch takes several more, and a scene allows 30 s in all.
+    set_disk_fault(:ok)
+    send_sigterm()
+    expect since.exit_codes() == [0] and since.was_logged("the log wasn't synced")
+
+    start([])
+    expect send(7, 1) == "DUP1"
+  })
+}
+
 test "wherever a shutdown comes, just the readings that were acknowledged are passed on" {
   // The readings come during each other's syncs, and as the first batch is being passed on.
   stop_after = 100ms * each(0..20)
