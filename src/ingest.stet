@@ -27,6 +27,12 @@ pub fn serve(socket: net.Socket) {
 
 // Waits for a datagram, and takes those behind it too. Returns none if it's canceled.
 fn receive_burst(socket: net.Socket) -> List<Arrival>? {
+  // However fast they come, a burst holds under 2 MiB of payloads, apart from its last.
+  claim if succeeds and result is some(burst) and not burst.is_empty() {
+    burst.size <= 1024
+      and burst[..burst.size - 1].sum(arrival => arrival.reading.payload.size) < 2 * 1024 * 1024
+  }
+
   var datagram = List<u8>(), arrivals = List<Arrival>()
   match Udp.receive(socket, edit datagram, protocol.max_datagram_size) {
     :ok(_, peer) => add_if_reading(edit arrivals, peer, datagram)
