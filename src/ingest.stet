@@ -1,4 +1,4 @@
-// Receives readings and answers their senders. It takes all the datagrams that are waiting as one
+// Receives readings and answers their senders. It takes the datagrams that are waiting as one
 // burst, so that they share a sync.
 import error
 import net
@@ -7,6 +7,7 @@ import ./journal { Journal }
 import ./protocol
 
 const max_burst_size = 1024
+const max_burst_bytes = 2 << 20
 const warning_interval = 1m
 
 data Arrival { peer: net.Peer, reading: protocol.Reading }
@@ -41,9 +42,12 @@ fn receive_burst(socket: net.Socket) -> List<Arrival>? {
     :closed | :malformed => fail error.other("the socket failed")
   }
 
+  var burst_bytes = datagram.size
   for _ in 1..max_burst_size {
+    if burst_bytes >= max_burst_bytes { break }
     datagram.clear()
     :ok(_, peer) = Udp.receive_now(socket, edit datagram, protocol.max_datagram_size) else break
+    burst_bytes += datagram.size
     add_if_reading(edit arrivals, peer, datagram)
   }
 

@@ -17,3 +17,17 @@ test "a flood of the largest datagrams isn't all held at once" with fake_net {
   burst = receive_burst(socket) else panic("nothing cancels it")
   expect burst.sum(arrival => arrival.reading.payload.size) < (2 << 20) + 65_487
 }
+
+test "the bursts have every reading once, in order and whole" with fake_net {
+  // The 33rd of the largest ends a burst. A fake socket drops what comes after the 256th.
+  sizes: List<Size> = List.filled(each(1, 33, 34, 256), each(0, 9000, 65_487))
+  socket = socket_with_readings(sizes)
+  var count = 0
+  while count < sizes.size {
+    burst = receive_burst(socket) else panic("nothing cancels it")
+    for arrival in burst {
+      expect arrival.reading.number == count and arrival.reading.payload.size == sizes[count]
+      count += 1
+    }
+  }
+}
