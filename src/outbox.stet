@@ -31,7 +31,7 @@ pub fn run(folder: Path) {
 
 // Passes on all the readings that are waiting. Only one task may call this at a time.
 pub fn pass_on(folder: Path) {
-  claim never uses files except [files.read, wal.Wal, io.save, io.rename_new]
+  claim never uses files except [files.read, wal.Wal, io.save, publish]
 
   // Only the last draft is ever looked for, so it has to be out before another is begun.
   claim before Journal.next_batch {
@@ -45,6 +45,9 @@ pub fn pass_on(folder: Path) {
       and text == batch.readings.flat_map(reading => line_of(reading))
       and durable
   }
+
+  // A draft that the log knows of is never saved again, since it would then be passed on twice.
+  claim before io.save { not Journal.note_draft called }
 
   // Readings leave the backlog only once their draft is on disk, and only those that are in it.
   claim before Journal.note_draft { io.save returned _ }
@@ -75,6 +78,8 @@ pub fn pass_on(folder: Path) {
 }
 
 fn publish(folder: Path, number: Size) {
+  claim never uses files except [files.read, wal.Wal, io.rename_new]
+
   // A batch is only seen once a crash can't undo its readings, or the note of its draft.
   claim before wal.wait_synced(position) { last wal.last_seq returned position }
   claim before io.rename_new { wal.wait_synced returned true }
