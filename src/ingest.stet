@@ -66,6 +66,7 @@ fn answer(socket: net.Socket, arrivals: [Arrival]) -> LogLine? {
   claim before Journal.offer { not wal.last_seq called }
   claim before wal.wait_synced(position) { last wal.last_seq returned position }
   claim before Udp.reply { wal.wait_synced returned true }
+  claim never uses Udp except [Udp.reply]
 
   // Each arrival is offered once, in order and as it came.
   claim Journal.offer.calls.map(call => call.args.reading) == arrivals.map(each => each.reading)
@@ -75,6 +76,8 @@ fn answer(socket: net.Socket, arrivals: [Arrival]) -> LogLine? {
     replies_owed(arrivals, Journal.offer.calls).get(Udp.reply.calls.size) == (peer, datagram)
   }
 
+  // Only a failed sync leaves a verdict unsent.
+  claim wal.wait_synced called
   claim if wal.wait_synced returned true {
     Udp.reply.calls.size == replies_owed(arrivals, Journal.offer.calls).size
   }
