@@ -29,6 +29,13 @@ pub spec fn knows(log: [Record], sender: u64) -> Bool {
   any record in log { sender_of(record) == sender }
 }
 
+pub spec fn sender_count(log: [Record]) -> Int {
+  record = log.last() else return 0
+  earlier = log[..log.size - 1]
+  is_new = sender_of(record) is some(sender) and not knows(earlier, sender)
+  sender_count(earlier) + if is_new { 1 } else { 0 }
+}
+
 pub spec fn sender_of(record: Record) -> u64? {
   match record {
     :accepted(reading) => reading.sender

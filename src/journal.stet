@@ -149,7 +149,7 @@ pub fn LoggedState.offer(edit self, reading: Reading) -> Verdict fails NoRoom | 
 // The limits that README.md gives.
 spec fn LoggedState.has_room_for(self, sender: u64) -> Bool {
   @state.backlog.sum(reading => 64 + reading.payload.size) < 32 * 1024 * 1024
-    and (history.knows(@state.log, sender) or @state.sender_count() < @max_senders)
+    and (history.knows(@state.log, sender) or history.sender_count(@state.log) < @max_senders)
 }
 
 fn LoggedState.check_room_for(self, sender: u64) fails NoRoom {

@@ -28,6 +28,7 @@ pub type State {
     @verdict(sender, number) == history.verdict(@log, sender, number)
   }
   claim every sender: u64 { @windows.has(sender) == history.knows(@log, sender) }
+  claim @windows.size == history.sender_count(@log)
   claim @backlog == history.backlog(@log) and @batch_count == history.batch_count(@log)
   claim history.is_valid(@log)
 
