@@ -2,12 +2,10 @@
 import server/scenarios {
   kill, read_file_bytes, remove_file, run_command, send_sigterm, start, wait, write_file,
 }
-import ./helpers { flags, send, take_outbox }
+import ./helpers { flags, log_paths, send }
 import ./main
 
 with scenarios
-
-const log_paths: [Str] = ["data/log.0", "data/log.1"]
 
 // Returns the path of the file that has these bytes, its contents, and where they are in it.
 fn find_in_log(wanted: [u8]) -> (Str, List<u8>, Int) {

@@ -1,8 +1,10 @@
 // Plays the sensors and the outbox's reader in a scene, from README.md and with none of the
 // server's code.
-import server/scenarios { read_file, remove_file, udp_connect_to, write_bytes }
+import server/scenarios { read_file, read_file_bytes, remove_file, udp_connect_to, write_bytes }
 
 pub const flags: [Str] = ["--listen", "127.0.0.1:8090", "--data", "data"]
+
+pub const log_paths: [Str] = ["data/log.0", "data/log.1"]
 
 // A sender and a number.
 pub type Id = (u64, u64)
@@ -46,4 +48,8 @@ pub fn take_outbox() -> List<Text> {
   }
 
   lines
+}
+
+pub fn is_in_log(payload: [u8]) -> Bool {
+  log_paths.any(path => read_file_bytes(path) is some(contents) and contents.contains(payload))
 }

@@ -4,7 +4,7 @@ import server/scenarios {
   checkpoint, kill, power_loss, read_file, remove_file, send_sigterm, set_disk_fault, start, wait,
   write_file,
 }
-import ./helpers { batch_path, exchange, flags, send, take_outbox }
+import ./helpers { batch_path, exchange, flags, is_in_log, send, take_outbox }
 
 with scenarios
 
@@ -136,10 +136,13 @@ test "every window outlasts a kill, a power failure and a shutdown" {
   })
 }
 
-test "a window outlasts a checkpoint" {
+test "a checkpoint keeps a window, and frees the log of what was passed on" {
   with_server(() => {
-    expect send(7, 2000) == "ACK1" and send(7, 977) == "ACK1"
-    wait(2h)
+    expect send(7, 2000, "21.5C") == "ACK1" and send(7, 977) == "ACK1"
+    expect is_in_log("21.5C")
+    wait(61m, jumps: 3)  // The crash scenes and the model rely on this being enough for one.
+    expect not is_in_log("21.5C")
+
     power_loss()
     start([])
     expect send(7, 977) == "DUP1" and send(7, 976) == "OLD1" and send(7, 978) == "ACK1"
@@ -261,7 +264,7 @@ test "a lower limit on senders forgets nobody, and only keeps new ones out" {
     if each(false, true) { wait(2h) }  // The windows come back from records, or from a checkpoint.
     kill()
 
-    // Each start after a kill makes a checkpoint, so the second shows what the first one kept.
+    // The second start shows what a checkpoint kept under the lower limit.
     for number in 2..=3 {
       start_with_max_senders(1)
       for sender in 1..=3 {
@@ -269,6 +272,7 @@ test "a lower limit on senders forgets nobody, and only keeps new ones out" {
       }
 
       expect send(4, 1) == ""
+      wait(2h)
       kill()
     }
 
