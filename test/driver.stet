@@ -4,6 +4,8 @@ import io
 import net
 import tasks
 
+pub const burst_size = 100  // Small enough for a socket's buffer.
+
 pub data Reply { tag: Text, sender: Int }
 
 pub fn launch(port: net.Port, options: exec.Start = exec.Start { error: :inherit }) -> exec.Child {
@@ -39,6 +41,19 @@ pub fn receive(socket: net.Socket) -> Reply {
   }
 
   Reply { tag: reply[..4].utf8_lossy(), sender: Int(reply.be64(4) else panic("a reply was short")) }
+}
+
+// Sends a reading from each sender in a range, and checks the replies.
+pub fn send_all(socket: net.Socket, from: Int, to: Int, allowed_tags: [Str]) {
+  require (to - from) % burst_size == 0
+
+  for first in from..to by burst_size {
+    for sender in first..first + burst_size { send(socket, sender) }
+    for _ in 0..burst_size {
+      tag = receive(socket).tag
+      if not allowed_tags.has(tag) { panic("{tag} was a reply to the burst from {first}") }
+    }
+  }
 }
 
 pub fn outbox_lines() -> List<Text> {

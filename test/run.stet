@@ -1,24 +1,11 @@
 // Runs the built server on real sockets and a real disk, with the largest datagram and many
 // senders, and kills it under load. Its path is in PROGRAM, and a free port is in PORT.
 import exec
-import net
 import settings
-import ./driver { connect, launch, outbox_lines, receive, send, start_server }
+import ./driver { burst_size, connect, launch, outbox_lines, receive, send, send_all, start_server }
 
 const sender_count = 50_000
-const burst_size = 100  // A divisor of sender_count, and small enough for a socket's buffer.
 const largest_payload_size = 65_487
-
-// Sends a reading from each sender in a range, and checks the replies.
-fn send_all(socket: net.Socket, from: Int, to: Int, allowed_tags: [Str]) {
-  for first in from..to by burst_size {
-    for sender in first..first + burst_size { send(socket, sender) }
-    for _ in 0..burst_size {
-      tag = receive(socket).tag
-      if not allowed_tags.has(tag) { panic("{tag} was a reply to the burst from {first}") }
-    }
-  }
-}
 
 fn main() {
   port = settings.port("PORT") else panic("PORT isn't set")
