@@ -17,8 +17,9 @@ In another terminal, send sender 7's reading number 1 twice, and look at what wa
     sleep 2; cat data/outbox/*.txt          # 7 1 32312e3543
 
 The data folder is created if it's missing. It's the only record of which numbers were accepted, so
-don't remove it or go back to an older copy. SIGTERM or Ctrl-C stops the server cleanly. It exits
-with 2 for a bad option, 3 if the data is in use, 4 if it's damaged, and 1 for any other failure.
+keep it on a local disk, and don't remove it or go back to an older copy. SIGTERM or Ctrl-C stops
+the server cleanly. It exits with 2 for a bad option, 3 if the data is in use, 4 if it's damaged,
+and 1 for any other failure.
 
 There's no authentication, so listen only on a network that you trust (see NOTES.md).
 
@@ -36,7 +37,8 @@ datagram is ignored. A reply is the reading's first 20 bytes, with another tag:
 A sender should resend until it gets one of those. A new reading gets no reply while the disk is
 failing, while 32 MiB of readings are waiting to be passed on, or if it's from a new sender and
 there's no room for one. There's room for a million, at about 200 bytes each, unless memory is short
-or `--max-senders` says otherwise. Passing on a full 32 MiB briefly takes about 130 MB more.
+or `--max-senders` says otherwise. Passing on a full 32 MiB briefly takes up to 145 MB more. While
+the disk is failing, a replay may get no reply either.
 
 ## The outbox
 Each second, new readings are passed on as a file, starting with `data/outbox/000000000001.txt`. It
@@ -64,18 +66,19 @@ has to outlast a power failure.
   its own tag, sender and number, to the address that came with the reading.
 - Datagrams are parsed and replies are laid out as described above.
 - A new reading is turned away exactly when the log refuses it, or one of the limits above is
-  reached. A replay is never turned away.
+  reached. Those never keep a replay from its verdict, though its reply waits for the sync too.
+- The datagrams that are answered together have under 2 MiB of payloads, apart from the last.
 
 **The outbox**
 - Each accepted reading joins the queue for the outbox once, with its payload.
 - Readings leave the queue only once a draft is saved with just their lines, in the order that they
   were accepted. It's renamed into view only after the log has synced a note of it, and before the
-  next draft is begun.
+  next draft is begun. It isn't saved again once that note is written.
 
 ## Where the proofs stop
 The proofs about crashes (src/recovery.stet) take it as given that a start reads back the last
 checkpoint, and then the records that followed it, in order and at least up to the last sync. That's
-the job of the log's library and the disk, and NOTES.md has the one case that's known to break it.
+the job of the log's library and the disk, and NOTES.md has the cases that are known to break it.
 The claims about a window and a change hold for calls that return. If one panics, the server stops.
 
 ## What's only tested
@@ -85,7 +88,9 @@ The claims about a window and a change hold for calls that return. If one panics
   through restarts and checkpoints, and is killed under load.
 - That the steps of a batch add up to each reading being passed on exactly once and in order,
   through crashes, in those same tests. So are the files' names, and that batches keep coming.
-- That each datagram is taken from the socket along with its own address.
+- That each datagram is taken from the socket whole, once, and along with its own address.
+- That checkpoints are made, that saved records keep their meaning, and that a million senders fit.
+- That a shutdown acknowledges the readings that it has accepted.
 - That a shortage of memory is noticed. The built server is run in 16 MB until it turns new
   senders away. The figures for memory above were only measured by hand.
 - A restart with a lower `--max-senders`, the exit codes 2, 3 and 4, and what's logged.

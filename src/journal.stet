@@ -146,7 +146,7 @@ pub fn LoggedState.offer(edit self, reading: Reading) -> Verdict fails NoRoom | 
   verdict
 }
 
-// The limits that README.md gives.
+// The limits that README.md and NOTES.md give.
 spec fn LoggedState.has_room_for(self, sender: u64) -> Bool {
   @state.backlog.sum(reading => 64 + reading.payload.size) < 32 * 1024 * 1024
     and (history.knows(@state.log, sender) or history.sender_count(@state.log) < @max_senders)
