@@ -37,7 +37,7 @@ datagram is ignored. A reply is the reading's first 20 bytes, with another tag:
 A sender should resend until it gets one of those. A new reading gets no reply while the disk is
 failing, while 32 MiB of readings are waiting to be passed on, or if it's from a new sender and
 there's no room for one. There's room for a million, at about 200 bytes each, unless memory is short
-or `--max-senders` says otherwise. Passing on a full 32 MiB briefly takes up to 145 MB more. While
+or `--max-senders` says otherwise. Passing on a full 32 MiB briefly takes about 145 MB more. While
 the disk is failing, a replay may get no reply either.
 
 ## The outbox
