@@ -17,11 +17,27 @@ In another terminal, send sender 7's reading number 1 twice, and look at what wa
     sleep 2; cat data/outbox/*.txt          # 7 1 32312e3543
 
 The data folder is created if it's missing. It's the only record of which numbers were accepted, so
-keep it on a local disk, and don't remove it or go back to an older copy. SIGTERM or Ctrl-C stops
-the server cleanly. It exits with 2 for a bad option, 3 if the data is in use, 4 if it's damaged,
-and 1 for any other failure.
+don't remove it or go back to an older copy. SIGTERM or Ctrl-C stops the server cleanly. It exits
+with 2 for a bad option, 3 if the data is in use, 4 if it's damaged, and 1 for any other failure.
 
-There's no authentication, so listen only on a network that you trust (see NOTES.md).
+## Limits
+- **There's no authentication, so listen only on a network that you trust.** Any well-formed
+  datagram is believed: one forged number far ahead makes a sender's real numbers too old for good,
+  and a few seconds of made-up ids use up the room for senders for good.
+- A sensor that loses its counter needs a new id, since a sender is never forgotten and numbers
+  don't wrap.
+- The data has to be on a local disk, and never on NFS, where a kill during a rename can pass a
+  batch on twice.
+- The disk has to keep what it has synced. Damage normally stops the start, but some goes unnoticed,
+  and then numbers can be accepted again, and readings lost or passed on twice:
+  - After a crash, damage in the last sync's records, or a log that has lost its end, looks like a
+    write that the crash tore. Those records are dropped, which is logged unless the log ends just
+    between two records.
+  - If both `log.0` and `log.1` are missing or empty, the server logs that and starts afresh.
+- It needs all the memory that's given below. Short memory only keeps new senders out, so known ones
+  can still take it to about 145 MB, and a restart with their readings waiting needs as much.
+- All senders share one backlog of 32 MiB, which is emptied once a second. So one that sends more
+  than that gets the others turned away too.
 
 ## The protocol
 A reading is one datagram: the letters `TLM1`, the sender's id, the sequence number, and a payload
@@ -78,7 +94,7 @@ has to outlast a power failure.
 ## Where the proofs stop
 The proofs about crashes (src/recovery.stet) take it as given that a start reads back the last
 checkpoint, and then the records that followed it, in order and at least up to the last sync. That's
-the job of the log's library and the disk, and NOTES.md has the cases that are known to break it.
+the job of the log's library and the disk, and the limits above have the cases known to break it.
 The claims about a window and a change hold for calls that return. If one panics, the server stops.
 
 ## What's only tested
