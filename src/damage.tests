@@ -1,6 +1,7 @@
 // A server that started on part of its data would accept old numbers again, so it has to refuse.
 import server/scenarios {
-  kill, read_file_bytes, remove_file, run_command, send_sigterm, start, wait, write_file,
+  CommandResult, kill, read_file_bytes, remove_file, run_command, send_sigterm, start, wait,
+  write_file,
 }
 import ./helpers { flags, log_paths, send }
 import ./main
@@ -17,8 +18,22 @@ fn find_in_log(wanted: [u8]) -> (Str, List<u8>, Int) {
   panic("the reading isn't in the log")
 }
 
+// An operator acts on this message, so it mustn't send them back to an older copy.
+fn expect_damage_report(run: CommandResult, folder: Str) {
+  expect run.exit_code == 4
+  expect not run.stderr.contains("backup") and not run.stderr.contains("stet doc")
+  for words in [
+    "the data in {folder} is damaged",
+    "Keep that folder unchanged",
+    "an older copy or an empty folder can accept numbers again and pass readings on twice",
+    "README.md",
+  ] {
+    expect run.stderr.contains(words)
+  }
+}
+
 fn expect_refusal_to_start() {
-  expect run_command(flags.join(" ")).exit_code == 4
+  expect_damage_report(run_command(flags.join(" ")), "data")
   expect send(7, 1) == ""
 }
 
@@ -60,7 +75,10 @@ test "a bad option stops the start with 2, and data that's in use with 3" {
   scenarios.run(main.main, settings: flags, () => {
     expect run_command("--data other").exit_code == 2
     expect run_command("--listen 127.0.0.1:8091 --data other --max-senders=-1").exit_code == 2
-    expect run_command("--listen 127.0.0.1:8091 --data data").exit_code == 3
+
+    second = run_command("--listen 127.0.0.1:8091 --data data")
+    expect second.exit_code == 3
+    expect second.stderr == "error: another process is using the journal: busy\n"
     expect send(7, 1) == "ACK1"
   })
 }
