@@ -1,10 +1,13 @@
 // A server that started on part of its data would accept old numbers again, so it has to refuse.
+import bytes
 import server/scenarios {
-  CommandResult, kill, read_file_bytes, remove_file, run_command, send_sigterm, start, wait,
-  write_file,
+  CommandResult, kill, power_loss, read_file_bytes, remove_file, run_command, send_sigterm, start,
+  start_command, wait, write_file,
 }
-import ./helpers { flags, log_paths, send }
+import ./helpers { flags, log_paths, send, write_log }
 import ./main
+import ./protocol { Reading }
+import ./state { Record }
 
 with scenarios
 
@@ -67,6 +70,71 @@ test "a log that's cut short, emptied or removed after a shutdown stops the star
       else => remove_file(path)
     }
 
+    expect_refusal_to_start()
+  })
+}
+
+type Stop = kill | power_loss | shutdown
+type LogFile = first | second | end_note
+
+// Most of a small log's file is padding, and its records are in about this many bytes.
+type Place = Size where it < 400
+type Damage = flip(Place) | cut(Place) | replace(List<u8>) | remove
+
+// Each run takes in two readings, may make a checkpoint between them, and stops.
+type Runs = List<(Bool, Stop)> where 1 <= it.size <= 3
+
+fn make_history(runs: Runs) {
+  for at, (has_checkpoint, stop) in runs {
+    if at > 0 { start([]) }
+    expect send(u64(at), 1) == "ACK1"
+    if has_checkpoint { wait(61m, jumps: 3) }
+    expect send(u64(at), 2) == "ACK1"
+    match stop {
+      :kill => kill()
+      :power_loss => power_loss()
+      :shutdown => send_sigterm()
+    }
+  }
+}
+
+fn inflict(damage: Damage, path: Str) {
+  var contents = read_file_bytes(path) else return
+  match damage {
+    :flip(at) => if at < contents.size { contents[at] ^= 1 }
+    :cut(at) => contents.truncate(at)
+    :replace(other) => contents = other
+    :remove => return remove_file(path)
+  }
+
+  write_file(path, contents)
+}
+
+// Not all damage stops a start, since some loses nothing, and README.md lists what goes unnoticed.
+test "whatever damage stops a start, it's reported" (runs: Runs, file: LogFile, damage: Damage) {
+  folder = each("data", "var/telemetry")
+  arguments = ["--listen", "127.0.0.1:8090", "--data", folder]
+  scenarios.run(main.main, settings: arguments, () => {
+    make_history(runs)
+    paths = ["log.0", "log.1", "log.end"].map(name => "{folder}/{name}")
+    inflict(damage, paths[Int(file)])
+
+    server = start_command(arguments.join(" "))
+    wait(1s)
+    exit_code = server.exit_code() else {
+      expect server.stdout().contains("listening")
+      return
+    }
+
+    expect_damage_report(CommandResult { exit_code, stderr: server.stderr() }, folder)
+  })
+}
+
+test "a record that can't be read, or can't follow the others, is reported as damage" {
+  accepted = bytes.encode(Record.accepted(Reading { sender: 7, number: 1, payload: [] }))
+  wrong = each(copy "junk".bytes, accepted, bytes.encode(Record.drafted(2)))
+  scenarios.run(main.main, autostart: false, settings: flags, () => {
+    write_log([accepted, wrong])
     expect_refusal_to_start()
   })
 }

@@ -1,6 +1,7 @@
 // Plays the sensors and the outbox's reader in a scene, from README.md and with none of the
 // server's code.
 import server/scenarios { read_file, read_file_bytes, remove_file, udp_connect_to, write_bytes }
+import server/wal
 
 pub const flags: [Str] = ["--listen", "127.0.0.1:8090", "--data", "data"]
 
@@ -52,4 +53,11 @@ pub fn take_outbox() -> List<Text> {
 
 pub fn is_in_log(payload: [u8]) -> Bool {
   log_paths.any(path => read_file_bytes(path) is some(contents) and contents.contains(payload))
+}
+
+// Makes a log with these records and sound checksums, for the server to start on.
+pub fn write_log(records: [List<u8>]) {
+  var log = wal.open_blocking("data", "log", _ => true)
+  for record in records { log.append(record) }
+  wal.ended(log)
 }

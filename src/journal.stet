@@ -50,6 +50,16 @@ pub fn open(folder: Path, max_senders: Size) -> (wal.Writer, LoggedState) {
 
   claim if succeeds { result.1.max_senders == max_senders }
 
+  // Damage always stops the start, and never in the library's words. Other failures keep theirs.
+  claim after wal.open failed problem {
+    fails reported
+      and if problem.cause is :damaged {
+        config.exit_error(code: 4) returned reported
+      } else {
+        reported == problem
+      }
+  }
+
   var recovered = State.new()
   log = wal.open(folder, "log", encoded => {
     claim replay(_, encoded) returned result
