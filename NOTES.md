@@ -23,6 +23,10 @@ what it has synced. README.md's limits say which damage goes unnoticed.
 - A replay is known by its sender's id and number alone. Its payload and address don't matter.
 - A reading that's turned away spends nothing, so its number can be accepted later.
 - A waiting reading counts toward the 32 MiB as its payload and 64 bytes more.
+- Every start that damage stops gives the same message. It names the folder, asks that it be kept
+  unchanged, warns against an older copy or an empty folder, and points to README.md. It never
+  advises restoring a backup.
+- A record that has a sound checksum but can't be replayed counts as damage.
 - Lowering `--max-senders` forgets nobody. It only keeps new senders out.
 - A batch never replaces a file in the outbox. Readings wait until that file is removed, and the
   log says so.

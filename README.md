@@ -20,6 +20,23 @@ The data folder is created if it's missing. It's the only record of which number
 don't remove it or go back to an older copy. SIGTERM or Ctrl-C stops the server cleanly. It exits
 with 2 for a bad option, 3 if the data is in use, 4 if it's damaged, and 1 for any other failure.
 
+## If the data is damaged
+The server exits with 4 and leaves its log as it is. Keep that folder unchanged, and try these on a
+copy of it. The `.txt` files in its outbox can still be read.
+
+| You can | What it costs |
+|-|-|
+| Put back the very bytes that the server last wrote, as by redoing a copy that was cut short. Or if a later release wrote them, start that release. | Nothing. Sensors go unanswered meanwhile, and resend. |
+| Go on with what's left of a log that was cut short, by removing `log.end`. | All that came after the cut is forgotten. |
+| Start from an older copy. | All that came after the copy is forgotten, and readings that were waiting in it, or in its outbox, may be passed on again. |
+| Start from an empty folder. | Everything is forgotten. |
+
+A forgotten number is accepted again if it's resent, so its reading can be passed on twice. A
+forgotten reading that hadn't reached the outbox is lost, since its sensor was told that it arrived.
+**The outbox's names go back too,** as far as `000000000001.txt` for an empty folder, so a name that
+was already read comes again with other readings in it. Before you start, have the outbox's reader
+expect that, and drop repeats by their sender and number.
+
 ## Limits
 - **There's no authentication, so listen only on a network that you trust.** Any well-formed
   datagram is believed: one forged number far ahead makes a sender's real numbers too old for good,

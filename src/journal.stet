@@ -3,6 +3,7 @@
 must only panic explicitly
 
 import bytes
+import error
 import system
 import server/config
 import server/wal
@@ -65,9 +66,20 @@ pub fn open(folder: Path, max_senders: Size) -> (wal.Writer, LoggedState) {
     claim replay(_, encoded) returned result
 
     replay(edit recovered, encoded)
-  })
+  }) catch e {
+    if e.cause is not :damaged { fail e }
+    fail damage_report(folder)
+  }
 
   (log, LoggedState { state: recovered, max_senders })
+}
+
+// The library's own message advises restoring a backup, which would get numbers accepted twice.
+fn damage_report(folder: Path) -> error.Error {
+  var message: LogLine = "the data in {folder} is damaged. Keep that folder unchanged. "
+  message.add("Starting from an older copy or an empty folder can accept numbers again and pass ")
+  message.add("readings on twice. README.md says what you can do next.")
+  config.exit_error(4, message)
 }
 
 // Returns false if the log is damaged.
