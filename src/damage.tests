@@ -70,7 +70,9 @@ test "a log that's cut short, emptied or removed after a shutdown stops the star
       else => remove_file(path)
     }
 
+    damaged = read_file_bytes(path)
     expect_refusal_to_start()
+    expect read_file_bytes(path) == damaged
   })
 }
 
