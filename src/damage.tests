@@ -11,6 +11,8 @@ import ./state { Record }
 
 with scenarios
 
+const log_names: [Str] = ["log.0", "log.1", "log.end"]
+
 // Returns the path of the file that has these bytes, its contents, and where they are in it.
 fn find_in_log(wanted: [u8]) -> (Str, List<u8>, Int) {
   for path in log_paths {
@@ -35,8 +37,15 @@ fn expect_damage_report(run: CommandResult, folder: Str) {
   }
 }
 
+// The files that the log may have, with none for each that isn't there.
+fn read_log(folder: Str) -> List<List<u8>?> {
+  (log_names + ["log.torn"]).map(name => read_file_bytes("{folder}/{name}"))
+}
+
 fn expect_refusal_to_start() {
+  damaged = read_log("data")
   expect_damage_report(run_command(flags.join(" ")), "data")
+  expect read_log("data") == damaged
   expect send(7, 1) == ""
 }
 
@@ -70,9 +79,7 @@ test "a log that's cut short, emptied or removed after a shutdown stops the star
       else => remove_file(path)
     }
 
-    damaged = read_file_bytes(path)
     expect_refusal_to_start()
-    expect read_file_bytes(path) == damaged
   })
 }
 
@@ -113,13 +120,17 @@ fn inflict(damage: Damage, path: Str) {
 }
 
 // Not all damage stops a start, since some loses nothing, and README.md lists what goes unnoticed.
-test "whatever damage stops a start, it's reported" (runs: Runs, file: LogFile, damage: Damage) {
+test "any damage that stops a start is reported, and left as it is" (
+  runs: Runs,
+  file: LogFile,
+  damage: Damage,
+) {
   folder = each("data", "var/telemetry")
   arguments = ["--listen", "127.0.0.1:8090", "--data", folder]
   scenarios.run(main.main, settings: arguments, () => {
     make_history(runs)
-    paths = ["log.0", "log.1", "log.end"].map(name => "{folder}/{name}")
-    inflict(damage, paths[Int(file)])
+    inflict(damage, "{folder}/{log_names[Int(file)]}")
+    damaged = read_log(folder)
 
     server = start_command(arguments.join(" "))
     wait(1s)
@@ -129,6 +140,7 @@ test "whatever damage stops a start, it's reported" (runs: Runs, file: LogFile, 
     }
 
     expect_damage_report(CommandResult { exit_code, stderr: server.stderr() }, folder)
+    expect read_log(folder) == damaged
   })
 }
 
