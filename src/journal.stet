@@ -4,6 +4,7 @@ must only panic explicitly
 
 import bytes
 import error
+import io
 import system
 import server/config
 import server/wal
@@ -51,6 +52,17 @@ pub fn open(folder: Path, max_senders: Size) -> (wal.Writer, LoggedState) {
 
   claim if succeeds { result.1.max_senders == max_senders }
 
+  var recovered = State.new()
+  log = open_log(folder, encoded => {
+    claim replay(_, encoded) returned result
+
+    replay(edit recovered, encoded)
+  })
+
+  (log, LoggedState { state: recovered, max_senders })
+}
+
+fn open_log(folder: Path, on_record: fn([u8]) -> Bool) -> wal.Writer {
   // Damage always stops the start, and never in the library's words. Other failures keep theirs.
   claim after wal.open failed problem {
     fails reported
@@ -61,17 +73,27 @@ pub fn open(folder: Path, max_senders: Size) -> (wal.Writer, LoggedState) {
       }
   }
 
-  var recovered = State.new()
-  log = wal.open(folder, "log", encoded => {
-    claim replay(_, encoded) returned result
-
-    replay(edit recovered, encoded)
-  }) catch e {
+  missing = missing_files(folder)
+  wal.open(folder, "log", on_record) catch e {
     if e.cause is not :damaged { fail e }
+
+    // The library creates any file that's missing before it finds the damage.
+    for path in missing {
+      remove_if_empty(path) catch why { Log.line("an empty file was left behind: {why}") }
+    }
+
     fail damage_report(folder)
   }
+}
 
-  (log, LoggedState { state: recovered, max_senders })
+// A file that can't be looked at is left for `wal.open` to report.
+fn missing_files(folder: Path) -> List<Path> {
+  paths: List<Path> = ["{folder}/log.0", "{folder}/log.1"]
+  paths.filter(path => not (io.exists(path) catch _ { true }))
+}
+
+fn remove_if_empty(path: Path) {
+  if io.stat(path)?.size == 0 { io.remove(path) }
 }
 
 // The library's own message advises restoring a backup, which would get numbers accepted twice.
