@@ -7,6 +7,7 @@
 import codec
 import error
 import io
+import system
 import tasks
 import server/wal
 import ./journal { Journal }
@@ -90,13 +91,30 @@ fn publish(folder: Path, number: Size) {
     io.exists(draft_path(folder, number)) returned false or io.rename_new returned _
   }
 
+  // A batch appears in the folder under its own name, and no other.
+  claim before io.rename_new(_, to, _) { is_file_in(to, folder, name_of(number)) }
+
   draft = draft_path(folder, number)
   if not io.exists(draft) { return }
   if not wal.wait_synced(wal.last_seq()) { fail error.other("the log can't be synced") }
-  io.rename_new(draft, "{folder}/{number.zero_pad(12)}.txt")
+  io.rename_new(draft, file_in(folder, "{number.zero_pad(12)}.txt"))
 }
 
-fn draft_path(folder: Path, number: Size) -> Path { "{folder}/.{number}.draft" }
+fn draft_path(folder: Path, number: Size) -> Path {
+  // A draft is hidden, under a name that has its whole number.
+  claim is_file_in(result, folder, ".{number}.draft")
+
+  file_in(folder, ".{number}.draft")
+}
+
+// This is "{folder}/{name}", in a form that the prover can follow.
+fn file_in(folder: Path, name: Str) -> Path {
+  folder.inside(name) else panic("the outbox's files have plain names")
+}
+
+spec fn is_file_in(path: Path, folder: Path, name: [u8]) -> Bool {
+  path.bytes == system.joined_inside(folder.bytes, name)
+}
 
 fn lines(readings: [Reading]) -> Text {
   var text = ""
@@ -110,4 +128,31 @@ fn lines(readings: [Reading]) -> Text {
 // A line of a batch, as README.md describes it.
 spec fn line_of(reading: Reading) -> [u8] {
   "{reading.sender} {reading.number} ".bytes + codec.hex_of(reading.payload) + "\n".bytes
+}
+
+// A batch's name, as README.md describes it.
+spec fn name_of(number: Int) -> [u8] { zero_padded(number, 12) + ".txt".bytes }
+
+// **Names keep their order.** No name is used twice, and a later batch never sorts first.
+pub proof fn names_are_in_order(earlier: Int, later: Int) {
+  require 0 <= earlier < later <= 999_999_999_999
+  claim name_of(earlier).size == 16 and name_of(later).size == 16
+  claim name_of(earlier).less(name_of(later))
+
+  number_reads_back(earlier, 12)
+  number_reads_back(later, 12)
+  digits_sort_by_value(zero_padded(earlier, 12), zero_padded(later, 12))
+  less_before(name_of(earlier), name_of(later), 12)
+}
+
+proof fn digits_sort_by_value(a: [u8], b: [u8]) {
+  require a.size == b.size, every c in a { '0' <= c <= '9' }, every c in b { '0' <= c <= '9' }
+  claim a.less(b) == (value_of_digits(a, 10) < value_of_digits(b, 10))
+  claim (a == b) == (value_of_digits(a, 10) == value_of_digits(b, 10))
+
+  if a.size > 0 {
+    last = a.size - 1
+    digits_sort_by_value(a[..last], b[..last])
+    if a[..last] == b[..last] { less_past(a, b, last) } else { less_before(a, b, last) }
+  }
 }
