@@ -39,7 +39,7 @@ pub fn send(sender: u64, number: u64, payload: [u8] = [], link: Str = "radio") -
 
 pub fn batch_path(number: Int) -> Text { "data/outbox/{number.zero_pad(12)}.txt" }
 
-// Reads and removes the files in the outbox, and returns their lines. No scene makes 20 batches.
+// Reads and removes the outbox's files, and returns their lines. It's for under 20 batches.
 pub fn take_outbox() -> List<Text> {
   var lines = List<Text>()
   for number in 1..20 {

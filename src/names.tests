@@ -1,0 +1,66 @@
+// The outbox's names at batch numbers that the other scenes never reach.
+import bytes
+import server/scenarios { kill, main_host, power_loss, read_file, send_sigterm, start, wait }
+import ./helpers { flags, send, write_log }
+import ./main
+import ./state { Record }
+
+with scenarios
+
+// The name and the text of each file in the outbox, even a hidden one, in order of name.
+fn read_outbox() -> List<(Text, Text)> {
+  var files = List<(Text, Text)>()
+  for path in main_host().edit_disk(disk => disk.files.keys()).sorted() {
+    name = path.strip_prefix("data/outbox/") else continue
+    files.push((name, read_file(path) else panic("it was just listed")))
+  }
+
+  files
+}
+
+fn send_as_batch(number: u64) {
+  expect send(7, number) == "ACK1"
+  wait(1500ms)
+}
+
+fn with_last_batch(number: Size, scene: fn()) {
+  scenarios.run(main.main, autostart: false, settings: flags, () => {
+    write_log([bytes.encode(Record.batch_count(number))])
+    start([])
+    scene()
+  })
+}
+
+test "over a thousand batches are all passed on, and their names keep them in order" {
+  scenarios.run(main.main, settings: flags, () => {
+    for number in u64(1)..=1003 { send_as_batch(number) }
+
+    expect read_outbox() == List.filled_by(1003, at => {
+      number = "{at + 1}"
+      ("{number.pad_start(12, '0')}.txt", "7 {number} \n")
+    })
+  })
+}
+
+test "names go on past 32 bits, through a restart" {
+  with_last_batch(4_294_967_295, () => {
+    send_as_batch(1)
+    if each(false, true) { wait(61m, jumps: 3) }  // The count then comes back from a checkpoint.
+    match each("kill", "power", "shutdown") {
+      "kill" => kill()
+      "power" => power_loss()
+      else => send_sigterm()
+    }
+
+    start([])
+    send_as_batch(2)
+    expect read_outbox() == [("004294967296.txt", "7 1 \n"), ("004294967297.txt", "7 2 \n")]
+  })
+}
+
+test "the last name of twelve digits is used" {
+  with_last_batch(999_999_999_998, () => {
+    send_as_batch(1)
+    expect read_outbox() == [("999999999999.txt", "7 1 \n")]
+  })
+}
