@@ -74,11 +74,11 @@ or `--max-senders` says otherwise. Passing on a full 32 MiB briefly takes about 
 the disk is failing, a replay may get no reply either.
 
 ## The outbox
-Each second, new readings are passed on as a file, starting with `data/outbox/000000000001.txt`. It
-has a line for each, in the order that they were accepted: the sender, the number, and the payload
-in hex. A file appears whole, and only once. Read the `.txt` files in order of name and remove them,
-since the server never does, and leave hidden files alone. Sync the folder after a removal, if that
-has to outlast a power failure.
+Each second, new readings are passed on as a file, which is named by its batch's number in twelve
+digits, starting with `data/outbox/000000000001.txt`. It has a line for each, in the order that they
+were accepted: the sender, the number, and the payload in hex. A file appears whole, and only once.
+Read the `.txt` files in order of name and remove them, since the server never does, and leave
+hidden files alone. Sync the folder after a removal, if that has to outlast a power failure.
 
 ## What's proved
 **Windows**
@@ -107,6 +107,9 @@ has to outlast a power failure.
 - Readings leave the queue only once a draft is saved with just their lines, in the order that they
   were accepted. It's renamed into view only after the log has synced a note of it, and before the
   next draft is begun. It isn't saved again once that note is written.
+- Each batch's number is one more than the last in the log, and its draft is only ever renamed to
+  that number, padded with zeros to twelve digits, and `.txt`. Up to 999,999,999,999, those names
+  all differ, and sort in the order of their numbers.
 
 ## Where the proofs stop
 The proofs about crashes (src/recovery.stet) take it as given that a start reads back the last
@@ -120,13 +123,16 @@ The claims about a window and a change hold for calls that return. If one panics
   or a failing disk at each of its steps, while windows slide. It's also compared with a plain list
   through restarts and checkpoints, and is killed under load.
 - That the steps of a batch add up to each reading being passed on exactly once and in order,
-  through crashes, in those same tests. So are the files' names, and that batches keep coming.
+  through crashes, in those same tests. So is that batches keep coming, and that their numbers go on
+  through a restart of the running server.
 - That each datagram is taken from the socket whole, once, and along with its own address.
 - That checkpoints are made, that saved records keep their meaning, and that a million senders fit.
 - That a shutdown acknowledges the readings that it has accepted.
 - That a shortage of memory is noticed. The built server is run in 16 MB until it turns new
   senders away. The figures for memory above were only measured by hand.
-- A restart with a lower `--max-senders`, the exit codes 2, 3 and 4, and what's logged.
+- That damage stops a start with 4 and the warning, and leaves the log as it is. The log's files are
+  changed, cut, replaced and removed at random, after generated histories.
+- A restart with a lower `--max-senders`, the exit codes 2 and 3, and what's logged.
 
 ## What's checked at run time
 Each record's checksum is checked at a start, along with whether it can follow those before it. A
