@@ -123,8 +123,8 @@ The claims about a window and a change hold for calls that return. If one panics
   or a failing disk at each of its steps, while windows slide. It's also compared with a plain list
   through restarts and checkpoints, and is killed under load.
 - That the steps of a batch add up to each reading being passed on exactly once and in order,
-  through crashes, in those same tests. So is that batches keep coming, and that their numbers go on
-  through a restart of the running server.
+  through crashes, in those same tests.
+- That batches keep coming, and that the running server's names go on through a restart.
 - That each datagram is taken from the socket whole, once, and along with its own address.
 - That checkpoints are made, that saved records keep their meaning, and that a million senders fit.
 - That a shutdown acknowledges the readings that it has accepted.

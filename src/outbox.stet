@@ -138,21 +138,4 @@ pub proof fn names_are_in_order(earlier: Int, later: Int) {
   require 0 <= earlier < later <= 999_999_999_999
   claim name_of(earlier).size == 16 and name_of(later).size == 16
   claim name_of(earlier).less(name_of(later))
-
-  number_reads_back(earlier, 12)
-  number_reads_back(later, 12)
-  digits_sort_by_value(zero_padded(earlier, 12), zero_padded(later, 12))
-  less_before(name_of(earlier), name_of(later), 12)
-}
-
-proof fn digits_sort_by_value(a: [u8], b: [u8]) {
-  require a.size == b.size, every c in a { '0' <= c <= '9' }, every c in b { '0' <= c <= '9' }
-  claim a.less(b) == (value_of_digits(a, 10) < value_of_digits(b, 10))
-  claim (a == b) == (value_of_digits(a, 10) == value_of_digits(b, 10))
-
-  if a.size > 0 {
-    last = a.size - 1
-    digits_sort_by_value(a[..last], b[..last])
-    if a[..last] == b[..last] { less_past(a, b, last) } else { less_before(a, b, last) }
-  }
 }
