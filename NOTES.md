@@ -1,7 +1,9 @@
 # Notes
 
 ## Open questions
-None.
+- **Is a folder in place of `log.0` damage?** The log's library takes it for a bad setting, so the
+  start exits with 2, in words that mention restoring a backup. The server never makes such a
+  folder. It's left as one of the other failures, which keep their messages and codes.
 
 ## Rules that must always hold
 1. A sender's number is accepted at most once, even across crashes and restarts.
