@@ -1,12 +1,13 @@
 # Notes
 
 ## Open questions
-- **Is a folder in place of `log.0` damage?** The log's library takes it for a bad setting, so the
-  start exits with 2, in words that mention restoring a backup. The server never makes such a
-  folder. It's left as one of the other failures, which keep their messages and codes.
+- **Should an unsigned reading that's still waiting be passed on once its sender has a key?** It was
+  accepted before the key was given, and its sensor was told so. Rule 9 could be read to forbid
+  that, but dropping it would break rule 6, so it's passed on.
 
 ## Rules that must always hold
-1. A sender's number is accepted at most once, even across crashes and restarts.
+1. A sender's number is accepted at most once, signed or not and under whichever key, even across
+   crashes and restarts.
 2. A number that's 1024 or more below its sender's highest is rejected.
 3. A new number is never taken for a replay, however late it is within the window, and whatever
    other senders do.
@@ -16,8 +17,13 @@
 7. Batch n appears as n in twelve digits, padded with zeros, and `.txt`, up to 999,999,999,999. So
    no name is used twice, and the order of names is the order of acceptance.
 8. A start that's stopped by damage leaves the log as it is.
+9. While a sender has a key, and for good once it has had a signed reading accepted, only a genuine
+   reading can spend its numbers or be passed on as its own, through any crash or restart.
+10. A refused reading gets no reply, even as a replay, and changes nothing.
+11. A reply is never longer than its reading, and isn't a reading itself.
+12. No key ever appears in a message or in the data folder.
 
-Rules 1 and 6, and the names that follow from them, needn't outlast a disk that damages or loses
+Rules 1, 6 and 9, and the names that follow from them, needn't outlast a disk that damages or loses
 what it has synced. README.md's limits say which damage goes unnoticed.
 
 ## Other rules
@@ -28,11 +34,16 @@ what it has synced. README.md's limits say which damage goes unnoticed.
 - Every start that damage stops gives the same message. It names the folder, asks that it be kept
   unchanged, warns against an older copy or an empty folder, and points to README.md. It never
   advises restoring a backup.
-- A record that has a sound checksum but can't be replayed counts as damage.
-- Lowering `--max-senders` forgets nobody. It only keeps new senders out.
+- A record that has a sound checksum but can't be replayed counts as damage, and so does a folder in
+  place of `log.0` or `log.1`.
+- Lowering `--max-senders` forgets nobody. It only keeps out new senders that have no key.
 - A batch never replaces a file in the outbox. Readings wait until that file is removed, and the
   log says so.
 - The outbox's folder is only created at a start. If it's removed, readings wait until it's back.
 - A shutdown waits up to 5 s for the disk, so as to answer the readings that it has taken in.
 - If readings can't be passed on at a shutdown, it still exits with 0, and the next start does it.
 - While readings are being turned away, the log says why at most once a minute.
+- Refusals have their own line a minute, which never holds that warning back. If several reasons
+  apply, it gives the first in README.md's list. A datagram that's ignored isn't a refusal.
+- In the key file, an id may have leading zeros but no sign, a comment may be indented but can't
+  follow a key, and a byte-order mark at the start is skipped. A file with no keys is allowed.
