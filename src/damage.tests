@@ -83,6 +83,21 @@ test "a log that's cut short, emptied or removed after a shutdown stops the star
   })
 }
 
+test "a folder in place of either of the log's files stops the start with 4" {
+  scenarios.run(main.main, settings: flags, () => {
+    expect send(7, 1) == "ACK1"
+    if each(false, true) { kill() } else { send_sigterm() }
+
+    // If the other file is missing, it has to stay so.
+    at = each(0, 1)
+    if each(false, true) { remove_file(log_paths[1 - at]) }
+    remove_file(log_paths[at])
+    write_file("{log_paths[at]}/inside", "kept")
+    expect_refusal_to_start()
+    expect read_file_bytes("{log_paths[at]}/inside") == "kept".bytes
+  })
+}
+
 type Stop = kill | power_loss | shutdown
 type LogFile = first | second | end_note
 

@@ -73,7 +73,12 @@ fn open_log(folder: Path, on_record: fn([u8]) -> Bool) -> wal.Writer {
       }
   }
 
-  missing = missing_files(folder)
+  // A file that can't be looked at is left for `wal.open` to report. But it wouldn't call a folder
+  // in a file's place damage.
+  paths: List<Path> = ["{folder}/log.0", "{folder}/log.1"]
+  if paths.any(path => is_folder(path) catch _ { false }) { fail damage_report(folder) }
+
+  missing = paths.filter(path => not (io.exists(path) catch _ { true }))
   wal.open(folder, "log", on_record) catch e {
     if e.cause is not :damaged { fail e }
 
@@ -86,11 +91,7 @@ fn open_log(folder: Path, on_record: fn([u8]) -> Bool) -> wal.Writer {
   }
 }
 
-// A file that can't be looked at is left for `wal.open` to report.
-fn missing_files(folder: Path) -> List<Path> {
-  paths: List<Path> = ["{folder}/log.0", "{folder}/log.1"]
-  paths.filter(path => not (io.exists(path) catch _ { true }))
-}
+fn is_folder(path: Path) -> Bool { io.stat(path)?.kind == :folder }
 
 fn remove_if_empty(path: Path) {
   if io.stat(path)?.size == 0 { io.remove(path) }
