@@ -7,6 +7,9 @@ pub const flags: [Str] = ["--listen", "127.0.0.1:8090", "--data", "data"]
 
 pub const log_paths: [Str] = ["data/log.0", "data/log.1"]
 
+pub const key_a = "11".repeat(32)
+pub const key_b = "22".repeat(32)
+
 // A sender and a number.
 pub type Id = (u64, u64)
 

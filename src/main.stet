@@ -1,4 +1,4 @@
-// replay-guard --listen HOST:PORT --data FOLDER [--max-senders N]
+// replay-guard --listen HOST:PORT --data FOLDER [--max-senders N] [--keys FILE]
 //
 // Takes in telemetry over UDP. README.md describes the protocol.
 import cli
@@ -9,6 +9,7 @@ import tasks
 import server/wal
 import ./ingest
 import ./journal { Journal }
+import ./keyring { Keyring }
 import ./outbox
 import ./state
 
@@ -37,6 +38,7 @@ data Options is cli.Cli {
   listen: net.Address,            // where sensors send their datagrams
   data: cli.File,                 // the folder for the log and the outbox
   max_senders: Size = 1_000_000,  // how many senders to keep windows for
+  keys: cli.File?,                // the file of senders' keys
 }
 
 fn serve(address: net.Address, outbox_folder: Path) {
@@ -58,10 +60,11 @@ fn serve(address: net.Address, outbox_folder: Path) {
   outbox.pass_on(outbox_folder) catch e { Log.line("readings will wait for the next start: {e}") }
 }
 
-// The exit code is 2 for a bad option, 3 if the data is in use, 4 if it's damaged, and 1 for any
-// other failure.
+// The exit code is 2 for a bad option or key file, 3 if the data is in use, 4 if it's damaged, and
+// 1 for any other failure.
 fn main() {
   options = cli.read<Options>("replay-guard")
+  _keys = if options.keys is some(file) { keyring.load(file.path()) } else { Keyring.new() }
   _serving = serving.begin()
   data = options.data.path()
   (log, recovered) = journal.open(data, options.max_senders)

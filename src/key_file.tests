@@ -1,0 +1,70 @@
+// What a start does with its key file.
+import server/scenarios { CommandResult, main_host, run_command, start, write_file }
+import ./helpers { flags, key_a, key_b, send }
+import ./main
+
+with scenarios
+
+fn with_stopped_server(scene: fn()) { scenarios.run(main.main, autostart: false, scene) }
+
+// Returns what the operator is told.
+fn expect_bad_start(options: Str) -> Text {
+  run = run_command("--listen 127.0.0.1:8090 --data fresh {options}")
+  expect run.exit_code == 2 and run.stdout.is_empty()
+  expect not main_host().edit_disk(disk => disk.is_folder("fresh"))
+  run.stderr
+}
+
+test "a bad line stops the start with 2, and is named but not shown" {
+  third_line = each(
+    "8 {key_a[1..]}",
+    "7 {key_b}",
+    "8",
+    "8 {key_a} {key_b} {key_a}",
+    "18446744073709551616 {key_a}",
+    "{key_a}",
+  )
+
+  with_stopped_server(() => {
+    write_file("keys.txt", "# Sensors\n7 {key_a}\n{third_line}\n{each("", "also bad\n")}")
+    message = expect_bad_start("--keys keys.txt")
+    expect message.contains("line 3 of the key file keys.txt")
+    expect not message.contains("11") and not message.contains("22")
+  })
+}
+
+test "blank lines count toward a bad line's number, and the last line needs no ending" {
+  with_stopped_server(() => {
+    write_file("keys.txt", "\r\n\n7 {key_a}\r\n \r\n8")
+    expect expect_bad_start("--keys keys.txt").contains("line 5 of")
+  })
+}
+
+test "a key file that can't be read stops the start with 2" {
+  with_stopped_server(() => {
+    match each("missing", "folder", "denied") {
+      "missing" => {}
+      "folder" => write_file("keys.txt/inside", "")
+      else => {
+        write_file("keys.txt", "7 {key_a}\n")
+        main_host().edit_disk(disk => disk.denied.push("keys.txt"))
+      }
+    }
+
+    expect expect_bad_start("--keys keys.txt").contains("keys.txt")
+  })
+}
+
+test "a good key file lets the server start, even if it's empty" {
+  contents = each(
+    "# Sensors\n7 {key_a}\n18446744073709551615 {key_a}\n",
+    "\u{feff}# Sensors\r\n\r\n 7\t{key_a}  {key_b} \r\n",
+    "",
+  )
+
+  with_stopped_server(() => {
+    write_file("keys.txt", contents)
+    start(flags.map(flag => "{flag}") + ["--keys", "keys.txt"])
+    expect send(8, 1) == "ACK1"
+  })
+}
