@@ -11,22 +11,39 @@ pub spec fn verdict(log: [Record], sender: u64, number: u64) -> Verdict {
 
 pub spec fn outdates(record: Record, sender: u64, number: u64) -> Bool {
   match record {
-    :accepted(reading) => reading.sender == sender and reading.number - number >= 1024
-    :window(owner, saved) => owner == sender and saved.is_too_old(number)
+    :accepted(reading) | :accepted_signed(reading) =>
+      reading.sender == sender and reading.number - number >= 1024
+    :window(owner, saved) | :signed_window(owner, saved) =>
+      owner == sender and saved.is_too_old(number)
     :drafted(_) | :waiting(_) | :batch_count(_) => false
   }
 }
 
 pub spec fn shows_arrival(record: Record, sender: u64, number: u64) -> Bool {
   match record {
-    :accepted(reading) => reading.sender == sender and reading.number == number
-    :window(owner, saved) => owner == sender and saved.remembers(number)
+    :accepted(reading) | :accepted_signed(reading) =>
+      reading.sender == sender and reading.number == number
+    :window(owner, saved) | :signed_window(owner, saved) =>
+      owner == sender and saved.remembers(number)
     :drafted(_) | :waiting(_) | :batch_count(_) => false
   }
 }
 
 pub spec fn knows(log: [Record], sender: u64) -> Bool {
   any record in log { sender_of(record) == sender }
+}
+
+// Whether the sender has ever had a signed reading accepted.
+pub spec fn has_signed(log: [Record], sender: u64) -> Bool {
+  any record in log { shows_signing(record, sender) }
+}
+
+pub spec fn shows_signing(record: Record, sender: u64) -> Bool {
+  match record {
+    :accepted_signed(reading) => reading.sender == sender
+    :signed_window(owner, _) => owner == sender
+    :accepted(_) | :drafted(_) | :window(_, _) | :waiting(_) | :batch_count(_) => false
+  }
 }
 
 pub spec fn sender_count(log: [Record]) -> Int {
@@ -38,8 +55,8 @@ pub spec fn sender_count(log: [Record]) -> Int {
 
 pub spec fn sender_of(record: Record) -> u64? {
   match record {
-    :accepted(reading) => reading.sender
-    :window(owner, _) => owner
+    :accepted(reading) | :accepted_signed(reading) => reading.sender
+    :window(owner, _) | :signed_window(owner, _) => owner
     :drafted(_) | :waiting(_) | :batch_count(_) => none
   }
 }
@@ -49,9 +66,9 @@ pub spec fn backlog(log: [Record]) -> [Reading] {
   record = log.last() else return []
   earlier = backlog(log[..log.size - 1])
   match record {
-    :accepted(reading) | :waiting(reading) => earlier + [reading]
+    :accepted(reading) | :accepted_signed(reading) | :waiting(reading) => earlier + [reading]
     :drafted(count) => earlier[min(count, earlier.size)..]
-    :window(_, _) | :batch_count(_) => earlier
+    :window(_, _) | :signed_window(_, _) | :batch_count(_) => earlier
   }
 }
 
@@ -61,16 +78,21 @@ pub spec fn batch_count(log: [Record]) -> Int {
   match record {
     :drafted(_) => earlier + 1
     :batch_count(count) => count
-    :accepted(_) | :window(_, _) | :waiting(_) => earlier
+    :accepted(_) | :accepted_signed(_) | :window(_, _) | :signed_window(_, _) | :waiting(_) =>
+      earlier
   }
 }
 
 // A restart takes a log for damaged unless each record can follow those before it.
 pub spec fn can_follow(log: [Record], record: Record) -> Bool {
   match record {
-    :accepted(reading) => verdict(log, reading.sender, reading.number) is :accepted
+    :accepted(reading) => {
+      verdict(log, reading.sender, reading.number) is :accepted
+        and not has_signed(log, reading.sender)
+    }
+    :accepted_signed(reading) => verdict(log, reading.sender, reading.number) is :accepted
     :drafted(count) => count <= backlog(log).size and batch_count(log) < 1 << 56
-    :window(sender, _) => not knows(log, sender)
+    :window(sender, _) | :signed_window(sender, _) => not knows(log, sender)
     :waiting(_) | :batch_count(_) => true
   }
 }
@@ -79,10 +101,12 @@ pub spec fn is_valid(log: [Record]) -> Bool {
   every at in 0..log.size { can_follow(log[..at], log[at]) }
 }
 
-// Whether a restart from either log has the same senders, verdicts, backlog and count of batches.
+// Whether a restart from either log has the same senders, verdicts, backlog and count of batches,
+// and knows the same senders to have signed.
 pub spec fn are_equivalent(a: [Record], b: [Record]) -> Bool {
   (every sender: u64, number: u64 { verdict(a, sender, number) == verdict(b, sender, number) })
     and (every sender: u64 { knows(a, sender) == knows(b, sender) })
+    and (every sender: u64 { has_signed(a, sender) == has_signed(b, sender) })
     and backlog(a) == backlog(b)
     and batch_count(a) == batch_count(b)
 }

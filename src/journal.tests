@@ -28,4 +28,22 @@ test "records that are already on disk still mean what they did" {
 
   expect recovered.backlog == [Reading { sender: 8, number: 1, payload: "yo" }]
   expect recovered.batch_count == 2
+  expect not recovered.has_signed(7) and not recovered.has_signed(8)
+}
+
+// Sender 7's window after a signed 2000, and then sender 9's signed 1.
+const saved_signed_records: List<Text> = [
+  "c211e10782a68520fd19d0075001{"00".repeat(15)}",
+  "c1b77a83aa44766b3a7442796f0109",
+]
+
+test "so do the records of senders that have signed" {
+  var recovered = State.new()
+  for hex in saved_signed_records {
+    expect replay(edit recovered, codec.from_hex(hex) else panic("it's hex"))
+  }
+
+  expect recovered.has_signed(7) and recovered.has_signed(9)
+  expect recovered.judge(Reading { sender: 7, number: 2000, payload: [] }) == :duplicate
+  expect recovered.backlog == [Reading { sender: 9, number: 1, payload: "yo" }]
 }

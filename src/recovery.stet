@@ -33,6 +33,11 @@ pub proof fn nothing_synced_is_forgotten(
     if synced.is_spent(sender, number) { restarted.is_spent(sender, number) }
   }
 
+  // **Signed for good.** Nor does it forget that a sender has had a signed reading accepted.
+  claim every sender: u64 {
+    if synced.has_signed(sender) { restarted.has_signed(sender) }
+  }
+
   claim history.are_equivalent(restarted.log, written)
 
   if saved is some(state) {

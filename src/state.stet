@@ -11,6 +11,9 @@ pub type State {
   // A sender is never forgotten, since its old numbers could then be accepted again.
   windows: Map<u64, Window> = Map(),
 
+  // The senders that have ever had a signed reading accepted.
+  signers: Set<u64> = Set(),
+
   // The accepted readings that aren't in a batch yet, oldest first.
   pub readonly backlog: List<Reading> = [],
   pub readonly backlog_bytes: Size = 0,
@@ -28,6 +31,7 @@ pub type State {
     @verdict(sender, number) == history.verdict(@log, sender, number)
   }
   claim every sender: u64 { @windows.has(sender) == history.knows(@log, sender) }
+  claim every sender: u64 { @has_signed(sender) == history.has_signed(@log, sender) }
   claim @windows.size == history.sender_count(@log)
   claim @backlog == history.backlog(@log) and @batch_count == history.batch_count(@log)
   claim history.is_valid(@log)
@@ -37,10 +41,12 @@ fn footprint(reading: Reading) -> Size { 64 + reading.payload.size }
 
 pub type Record =
   | accepted(Reading)
+  | accepted_signed(Reading)  // It's one record, so no crash can keep the number but lose the fact.
   | drafted(count: Size)  // The next batch has this many readings, from the front of the backlog.
 
   // Only a snapshot has these.
   | window(sender: u64, window: Window)
+  | signed_window(sender: u64, window: Window)  // Its sender has had a signed reading accepted.
   | waiting(Reading)
   | batch_count(Size)
 
@@ -56,6 +62,8 @@ pub fn State.new() -> State {
 pub fn State.sender_count(self) -> Size { @windows.size }
 
 pub fn State.knows(self, sender: u64) -> Bool { @windows.has(sender) }
+
+pub fn State.has_signed(self, sender: u64) -> Bool { @signers.has(sender) }
 
 pub spec fn State.is_spent(self, sender: u64, number: u64) -> Bool {
   @windows.get(sender) is some(found) and found.is_spent(number)
@@ -88,8 +96,18 @@ pub fn State.apply(edit self, record: Record) -> Bool {
     if (old self).is_spent(sender, number) { @is_spent(sender, number) }
   }
 
-  // A number is accepted exactly when it isn't spent. That spends it, and affects no other sender.
-  claim if record is :accepted(reading) {
+  // **Signed for good.** No record lets a sender go back to unsigned readings, and no unsigned one
+  // is accepted from a sender that has signed.
+  claim every sender: u64 {
+    if (old self).has_signed(sender) { @has_signed(sender) }
+  }
+
+  spec is_downgrade = record is :accepted(unsigned) and (old self).has_signed(unsigned.sender)
+  claim if is_downgrade { not result }
+
+  // Otherwise a number is accepted exactly when it isn't spent. That spends it, and affects no
+  // other sender.
+  claim if not is_downgrade and record is :accepted(reading) | :accepted_signed(reading) {
     result == not (old self).is_spent(reading.sender, reading.number)
       and @is_spent(reading.sender, reading.number)
       and every other: u64 {
@@ -98,7 +116,7 @@ pub fn State.apply(edit self, record: Record) -> Bool {
   }
 
   // **No false replays.** The only other numbers that it spends are those 1024 or more below it.
-  claim if result and record is :accepted(reading) {
+  claim if result and record is :accepted(reading) | :accepted_signed(reading) {
     every number: u64 {
       @is_spent(reading.sender, number)
         == ((old self).is_spent(reading.sender, number)
@@ -112,15 +130,20 @@ pub fn State.apply(edit self, record: Record) -> Bool {
 
   // An accepted reading joins the backlog once, and a replay doesn't. A batch removes just its own.
   claim if not result { @backlog == old @backlog }
-  claim if result and record is :accepted(reading) { @backlog == old @backlog + [reading] }
+  claim if result and record is :accepted(reading) | :accepted_signed(reading) {
+    @backlog == old @backlog + [reading]
+  }
+
   claim if result and record is :drafted(count) {
     @backlog == (old @backlog)[count..] and @batch_count == old @batch_count + 1
   }
 
   match record {
-    :accepted(reading) => {
+    :accepted(reading) | :accepted_signed(reading) => {
+      if record is :accepted(_) and @has_signed(reading.sender) { return false }
       if @judge(reading) is not :accepted { return false }
       @windows.get_or_insert(reading.sender, Window.new()).mark(reading.number)
+      if record is :accepted_signed(_) { @signers.add(reading.sender) }
       enqueue(edit @backlog, edit @backlog_bytes, reading)
     }
     :drafted(count) => {
@@ -128,9 +151,10 @@ pub fn State.apply(edit self, record: Record) -> Bool {
       @batch_count = Size.of(@batch_count + 1) else return false
       dequeue(edit @backlog, edit @backlog_bytes, count)
     }
-    :window(sender, saved) => {
+    :window(sender, saved) | :signed_window(sender, saved) => {
       if @windows.has(sender) { return false }
       @windows[sender] = saved
+      if record is :signed_window(_, _) { @signers.add(sender) }
     }
     :waiting(reading) => enqueue(edit @backlog, edit @backlog_bytes, reading)
     :batch_count(count) => @batch_count = count
@@ -155,14 +179,18 @@ fn dequeue(edit backlog: List<Reading>, edit total_bytes: Size, count: Size) {
 
 // Records that rebuild this state from a new one.
 pub spec fn State.snapshot_records(self) -> [Record] {
-  @windows.entry_list().map(entry => Record.window(entry.key, entry.value))
+  @windows.entry_list().map(entry => @window_record(entry.key, entry.value))
     + @backlog.map(reading => Record.waiting(reading))
     + [Record.batch_count(@batch_count)]
 }
 
 // Calls `put` with each of `snapshot_records`, as `LoggedState.dump` claims.
 pub fn State.snapshot(self, put: fn(Record)) {
-  for sender, each_window in @windows { put(:window(sender, each_window)) }
+  for sender, each_window in @windows { put(@window_record(sender, each_window)) }
   for reading in @backlog { put(:waiting(reading)) }
   put(:batch_count(@batch_count))
+}
+
+fn State.window_record(self, sender: u64, saved: Window) -> Record {
+  if @has_signed(sender) { :signed_window(sender, saved) } else { :window(sender, saved) }
 }

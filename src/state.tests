@@ -2,16 +2,20 @@
 type Sender = u64 where it < 3
 type Step = u64 where it < 8
 
-fn state_after(arrivals: [(Sender, Step)]) -> State {
+// The Bool says whether the reading was signed.
+type Arrival = (Sender, Step, Bool)
+
+fn state_after(arrivals: [Arrival]) -> State {
   var state = State.new()
-  for (sender, step) in arrivals {
-    _ = state.apply(:accepted(Reading { sender, number: step * 300, payload: [1, 2] }))
+  for (sender, step, is_signed) in arrivals {
+    reading = Reading { sender, number: step * 300, payload: [1, 2] }
+    _ = state.apply(if is_signed { :accepted_signed(reading) } else { :accepted(reading) })
   }
 
   state
 }
 
-test "a snapshot's bytes rebuild the state" (arrivals: List<(Sender, Step)>, drafted: Step) {
+test "a snapshot's bytes rebuild the state" (arrivals: List<Arrival>, drafted: Step) {
   var state = state_after(arrivals)
   _ = state.apply(:drafted(Int(drafted)))
   var rebuilt = State.new()
@@ -21,14 +25,22 @@ test "a snapshot's bytes rebuild the state" (arrivals: List<(Sender, Step)>, dra
   })
 
   // This names every field, so that a new one can't be left out.
-  State { windows, backlog, backlog_bytes, batch_count, log: _ } = rebuilt
-  expect windows == state.windows and batch_count == state.batch_count
+  State { windows, signers, backlog, backlog_bytes, batch_count, log: _ } = rebuilt
+  expect windows == state.windows and signers == state.signers and batch_count == state.batch_count
   expect backlog == state.backlog and backlog_bytes == state.backlog_bytes
 }
 
 test "a log can't accept a number twice, replace a window or draft what it lacks" {
-  var state = state_after([(1, 0)])
+  var state = state_after([(1, 0, false)])
   expect not state.apply(:accepted(Reading { sender: 1, number: 0, payload: [] }))
+  expect not state.apply(:accepted_signed(Reading { sender: 1, number: 0, payload: [] }))
   expect not state.apply(:window(1, Window.new()))
+  expect not state.apply(:signed_window(1, Window.new()))
   expect not state.apply(:drafted(2))
+}
+
+test "a log can't accept an unsigned reading from a sender that has signed" {
+  var state = state_after([(1, 0, false), (1, 1, true), (2, 0, false)])
+  expect not state.apply(:accepted(Reading { sender: 1, number: 5000, payload: [] }))
+  expect state.apply(:accepted(Reading { sender: 2, number: 5000, payload: [] }))
 }
