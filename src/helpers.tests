@@ -1,6 +1,10 @@
 // Plays the sensors and the outbox's reader in a scene, from README.md and with none of the
 // server's code.
-import server/scenarios { read_file, read_file_bytes, remove_file, udp_connect_to, write_bytes }
+import codec
+import sha256
+import server/scenarios {
+  read_file, read_file_bytes, remove_file, start, udp_connect_to, write_bytes, write_file,
+}
 import server/wal
 
 pub const flags: [Str] = ["--listen", "127.0.0.1:8090", "--data", "data"]
@@ -38,6 +42,40 @@ pub fn send(sender: u64, number: u64, payload: [u8] = [], link: Str = "radio") -
   tag = reply.first_items(4).utf8_lossy()
   expect reply.is_empty() or reply == header(tag, sender, number)
   tag
+}
+
+// Adds a signature, under a key that's given in hex.
+fn sign(key: Str, bytes: [u8]) -> List<u8> {
+  concat([bytes, sha256.hmac_bytes(codec.from_hex(key) else panic("it's hex"), bytes)])
+}
+
+pub fn signed_reading(key: Str, sender: u64, number: u64, payload: [u8] = []) -> List<u8> {
+  sign(key, concat([header("TLM2", sender, number), payload]))
+}
+
+// Like `send`, and expects any reply to be signed with the same key.
+pub fn send_signed(
+  key: Str,
+  sender: u64,
+  number: u64,
+  payload: [u8] = [],
+  link: Str = "radio",
+) -> Text {
+  reply = exchange(link, signed_reading(key, sender, number, payload))
+  tag = reply.first_items(4).utf8_lossy()
+  expect reply.is_empty() or reply == sign(key, header(tag, sender, number))
+  tag
+}
+
+// Starts or restarts the server with just these options, and a key file unless `keys` is none.
+pub fn start_with(keys: Str?, options: [Str] = []) {
+  var arguments = flags + options
+  if keys is some(lines) {
+    write_file("keys.txt", lines)
+    arguments.extend(["--keys", "keys.txt"])
+  }
+
+  start(arguments.map(argument => "{argument}"))
 }
 
 pub fn batch_path(number: Int) -> Text { "data/outbox/{number.zero_pad(12)}.txt" }

@@ -2,7 +2,9 @@
 // burst, so that they share a sync.
 import error
 import net
+import system
 import server/wal
+import ./admission { Refusal }
 import ./journal { Journal }
 import ./protocol
 
@@ -10,7 +12,7 @@ const max_burst_size = 1024
 const max_burst_bytes = 2 << 20
 const warning_interval = 1m
 
-data Arrival { peer: net.Peer, reading: protocol.Reading }
+data Arrival { peer: net.Peer, message: protocol.Message }
 data Reply { peer: net.Peer, datagram: List<u8> }
 
 // Serves until it's canceled.
@@ -31,7 +33,8 @@ fn receive_burst(socket: net.Socket) -> List<Arrival>? {
   // However fast they come, a burst holds under 2 MiB of payloads, apart from its last.
   claim if succeeds and result is some(burst) and not burst.is_empty() {
     burst.size <= 1024
-      and burst[..burst.size - 1].sum(arrival => arrival.reading.payload.size) < 2 * 1024 * 1024
+      and burst[..burst.size - 1].sum(arrival => arrival.message.reading.payload.size)
+        < 2 * 1024 * 1024
   }
 
   var datagram = List<u8>(), arrivals = List<Arrival>()
@@ -55,11 +58,11 @@ fn receive_burst(socket: net.Socket) -> List<Arrival>? {
 }
 
 fn add_if_reading(edit arrivals: List<Arrival>, peer: net.Peer, datagram: [u8]) {
-  if protocol.parse(datagram) is some(reading) { arrivals.push(Arrival { peer, reading }) }
+  if protocol.parse(datagram) is some(message) { arrivals.push(Arrival { peer, message }) }
 }
 
 // A sender that gets no reply sends again, so silence is the answer when there's no room or the
-// disk fails. Returns the reason if any reading went unanswered.
+// disk fails. Returns the reason if any reading was turned away, which a refused one isn't.
 fn answer(socket: net.Socket, arrivals: [Arrival]) -> LogLine? {
   // **On disk first.** Every verdict is reached, then all that's in the log is synced, and only
   // then is anyone told. That includes a duplicate, whose first copy may not have been synced yet.
@@ -69,7 +72,7 @@ fn answer(socket: net.Socket, arrivals: [Arrival]) -> LogLine? {
   claim never uses Udp except [Udp.reply]
 
   // Each arrival is offered once, in order and as it came.
-  claim Journal.offer.calls.map(call => call.args.reading) == arrivals.map(each => each.reading)
+  claim Journal.offer.calls.map(call => call.args.message) == arrivals.map(each => each.message)
 
   // Each verdict goes once to the address that its reading came from, and nothing else is sent.
   claim before Udp.reply(_, peer, datagram) {
@@ -88,12 +91,18 @@ fn answer(socket: net.Socket, arrivals: [Arrival]) -> LogLine? {
     invariant replies.map(reply => (reply.peer, reply.datagram[..]))
       == replies_owed(arrivals, Journal.offer.calls)
 
-    verdict = Journal.offer(arrival.reading) catch e {
-      problem = "{e}"
+    told = Journal.offer(arrival.message) catch e {
+      match e {
+        Refusal(_) => {}
+        journal.NoRoom(why) => problem = "{why}"
+        system.FsError(why) => problem = "{why}"
+      }
+
       continue
     }
 
-    replies.push(Reply { peer: arrival.peer, datagram: protocol.reply(arrival.reading, verdict) })
+    datagram = protocol.reply(arrival.message.reading, told.verdict, told.key)
+    replies.push(Reply { peer: arrival.peer, datagram })
   }
 
   if not wal.wait_synced(wal.last_seq()) { return "the log wasn't synced" }
@@ -106,6 +115,6 @@ spec fn replies_owed(arrivals: [Arrival], offers: [CallOf<Journal.offer>]) -> [(
   offer = offers.last() else return []
   earlier = replies_owed(arrivals, offers[..offers.size - 1])
   arrival = arrivals.get(offers.size - 1) else return earlier
-  verdict = offer.result else return earlier
-  earlier + [(arrival.peer, protocol.reply_bytes(arrival.reading, verdict))]
+  told = offer.result else return earlier
+  earlier + [(arrival.peer, protocol.reply_bytes(arrival.message.reading, told.verdict, told.key))]
 }

@@ -15,7 +15,7 @@ fn socket_with_readings(payload_sizes: [Size]) -> net.Socket {
 test "a flood of the largest datagrams isn't all held at once" with fake_net {
   socket = socket_with_readings(List.filled(100, 65_487))
   burst = receive_burst(socket) else panic("nothing cancels it")
-  expect burst.sum(arrival => arrival.reading.payload.size) < (2 << 20) + 65_487
+  expect burst.sum(arrival => arrival.message.reading.payload.size) < (2 << 20) + 65_487
 }
 
 test "the bursts have every reading once, in order and whole" with fake_net {
@@ -26,7 +26,8 @@ test "the bursts have every reading once, in order and whole" with fake_net {
   while count < sizes.size {
     burst = receive_burst(socket) else panic("nothing cancels it")
     for arrival in burst {
-      expect arrival.reading.number == count and arrival.reading.payload.size == sizes[count]
+      expect arrival.message.reading.number == count
+        and arrival.message.reading.payload.size == sizes[count]
       count += 1
     }
   }

@@ -8,15 +8,17 @@ import io
 import system
 import server/config
 import server/wal
+import ./admission { Policy, Refusal }
 import ./history
-import ./protocol { Reading, Verdict }
+import ./keyring { Key }
+import ./protocol { Message, Reading, Verdict }
 import ./state { Record, State }
 
 pub shared port Journal = LoggedState { offer, batch_count, next_batch, note_draft, dump }
 
 const max_backlog_bytes = 32 << 20
 
-pub type LoggedState { state: State, max_senders: Size }
+pub type LoggedState { state: State, max_senders: Size, policy: Policy }
   // **In step.** A change writes the one record that it applies. With no write, nothing changes.
   claim every method {
     wal.write.calls.size <= 1
@@ -28,6 +30,7 @@ pub type LoggedState { state: State, max_senders: Size }
         identical(@state, old @state)
       }
   }
+  claim every method { identical(@policy, old @policy) }
 
 // Why a new reading can't be taken in for now.
 pub table NoRoom   | explanation: Literal {
@@ -40,17 +43,22 @@ pub NoRoom is Shown {
   fn text(self) -> LogLine { "{@explanation}" }
 }
 
+// `key` is the one that signed the reading, if it was signed.
+pub data Answer { verdict: Verdict, key: Key? }
+
 pub data Batch { number: Size, readings: List<Reading> }
 
 // Rebuilds the state from the log in `folder`.
-pub fn open(folder: Path, max_senders: Size) -> (wal.Writer, LoggedState) {
+pub fn open(folder: Path, max_senders: Size, take policy: Policy) -> (wal.Writer, LoggedState) {
   // The state has each record that was replayed, and nothing else.
   claim if succeeds {
     result.1.state.log.size == replay.calls.count(call => call.result == true)
       and every replay(state, _) returned _ { state.log.is_prefix_of(result.1.state.log) }
   }
 
-  claim if succeeds { result.1.max_senders == max_senders }
+  claim if succeeds {
+    result.1.max_senders == max_senders and identical(result.1.policy, old policy)
+  }
 
   var recovered = State.new()
   log = open_log(folder, encoded => {
@@ -59,7 +67,7 @@ pub fn open(folder: Path, max_senders: Size) -> (wal.Writer, LoggedState) {
     replay(edit recovered, encoded)
   })
 
-  (log, LoggedState { state: recovered, max_senders })
+  (log, LoggedState { state: recovered, max_senders, policy })
 }
 
 fn open_log(folder: Path, on_record: fn([u8]) -> Bool) -> wal.Writer {
@@ -131,32 +139,53 @@ pub fn run_writer() {
 }
 
 // If this fails, the reading wasn't accepted, and may be offered again.
-pub fn LoggedState.offer(edit self, reading: Reading) -> Verdict fails NoRoom | system.FsError {
+pub fn LoggedState.offer(edit self, message: Message) -> Answer
+    fails Refusal | NoRoom | system.FsError {
+  spec reading = message.reading
+
+  // **Only its own sender.** A reading is refused just when the policy says so, even as a replay.
+  spec is_allowed =
+    (old @policy).allows(message, history.has_signed(old @state.log, reading.sender))
+  claim (fails Refusal) == not is_allowed
+  claim if succeeds { @policy.is_reply_key(message, result.key) }
+
+  // Nothing but a genuine reading changes anything for a sender that has a key, or has ever signed.
+  claim if @policy.keyring.has(reading.sender) or (old @state).has_signed(reading.sender) {
+    @policy.is_genuine(message) or (fails and identical(@state, old @state))
+  }
+
   // A reading is accepted only if its number wasn't spent, and only with a record in the log.
   claim if succeeds {
-    (result is :accepted) == not (old @state).is_spent(reading.sender, reading.number)
+    (result.verdict is :accepted) == not (old @state).is_spent(reading.sender, reading.number)
       and @state.is_spent(reading.sender, reading.number)
   }
 
-  claim if succeeds and result is :accepted { wal.write returned _ }
+  claim if succeeds and result.verdict is :accepted { wal.write returned _ }
 
   // A replay or a failure changes nothing.
-  claim if fails or result is not :accepted { identical(@state, old @state) }
+  claim if fails or result.verdict is not :accepted { identical(@state, old @state) }
 
   // The verdict is the one that the log calls for, and the whole reading goes into the log.
   claim if succeeds {
-    result == history.verdict(old @state.log, reading.sender, reading.number)
+    result.verdict == history.verdict(old @state.log, reading.sender, reading.number)
   }
 
-  claim if succeeds and result is :accepted { @state.log == old @state.log + [:accepted(reading)] }
+  claim if succeeds and result.verdict is :accepted {
+    @state.log
+      == old @state.log
+        + [if message.signature is none { :accepted(reading) } else { :accepted_signed(reading) }]
+  }
 
   // It joins the backlog once, with its payload.
-  claim if succeeds and result is :accepted { @state.backlog == old @state.backlog + [reading] }
+  claim if succeeds and result.verdict is :accepted {
+    @state.backlog == old @state.backlog + [reading]
+  }
+
   claim @state.batch_count == old @state.batch_count
 
   // **No false replays.** It spends only its own number and those 1024 or more below it, and no
   // other sender's verdicts change.
-  claim if succeeds and result is :accepted {
+  claim if succeeds and result.verdict is :accepted {
     every sender: u64, number: u64 {
       @state.verdict(sender, number)
         == if sender == reading.sender and number == reading.number {
@@ -169,26 +198,31 @@ pub fn LoggedState.offer(edit self, reading: Reading) -> Verdict fails NoRoom | 
     }
   }
 
-  // A replay always gets its verdict. A new reading does if there's room and the log takes it.
-  claim if fails {
+  // Unless it's refused, a replay always gets its verdict. A new reading does if there's room and
+  // the log takes it.
+  claim if fails and is_allowed {
     not (old @state).is_spent(reading.sender, reading.number)
       and (wal.write failed _
         or not (old self).has_room_for(reading.sender)
         or (not (old @state).knows(reading.sender) and config.has_memory_for_growth returned false))
   }
 
-  claim if succeeds and result is :accepted {
+  claim if succeeds and result.verdict is :accepted {
     (old self).has_room_for(reading.sender)
       and ((old @state).knows(reading.sender) or config.has_memory_for_growth returned true)
   }
 
-  verdict = @state.judge(reading)
+  sender = message.reading.sender
+  key = @policy.admit(message, @state.has_signed(sender))
+  verdict = @state.judge(message.reading)
   if verdict is :accepted {
-    @check_room_for(reading.sender)
-    @commit(:accepted(reading))
+    @check_room_for(sender)
+    @commit(
+      if key is none { :accepted(message.reading) } else { :accepted_signed(message.reading) }
+    )
   }
 
-  verdict
+  Answer { verdict, key }
 }
 
 // The limits that README.md and NOTES.md give.

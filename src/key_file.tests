@@ -1,6 +1,6 @@
 // What a start does with its key file.
-import server/scenarios { CommandResult, main_host, run_command, start, write_file }
-import ./helpers { flags, key_a, key_b, send }
+import server/scenarios { main_host, run_command, write_file }
+import ./helpers { key_a, key_b, send, start_with }
 import ./main
 
 with scenarios
@@ -63,8 +63,7 @@ test "a good key file lets the server start, even if it's empty" {
   )
 
   with_stopped_server(() => {
-    write_file("keys.txt", contents)
-    start(flags.map(flag => "{flag}") + ["--keys", "keys.txt"])
+    start_with(contents)
     expect send(8, 1) == "ACK1"
   })
 }

@@ -4,6 +4,7 @@ must only panic explicitly
 import arrays
 import codec
 import io
+import sha256
 import server/config
 
 const key_size = 32
@@ -63,3 +64,30 @@ fn parse_key(hex: [u8]) -> Key? {
 }
 
 pub fn Keyring.has(self, sender: u64) -> Bool { @by_sender.has(sender) }
+
+pub spec fn Keyring.keys_of(self, sender: u64) -> [Key] {
+  keys = @by_sender.get(sender) else return []
+  if keys.second is some(second) { [keys.first, second] } else { [keys.first] }
+}
+
+// Returns none unless one of the sender's keys gives that signature.
+pub fn Keyring.key_that_signed(self, sender: u64, signed: [u8], signature: [u8]) -> Key? {
+  claim if result is some(key) {
+    @keys_of(sender).has(key) and key.signature_of(signed) == signature
+  } else {
+    every key in @keys_of(sender) { key.signature_of(signed) != signature }
+  }
+
+  keys = try @by_sender.get(sender)
+  if sha256.verify(keys.first.bytes, signed, signature) { return keys.first }
+  second = try keys.second
+  if sha256.verify(second.bytes, signed, signature) { second } else { none }
+}
+
+pub spec fn Key.signature_of(self, signed: [u8]) -> [u8] { sha256.hmac_of(@bytes, signed) }
+
+pub fn Key.sign(self, signed: [u8]) -> [u8; 32] {
+  claim result == @signature_of(signed)
+
+  sha256.hmac(@bytes, signed).to_send()
+}

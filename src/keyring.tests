@@ -1,7 +1,7 @@
 const a = "11".repeat(32)
 const b = "22".repeat(32)
 
-fn keys_of(keyring: Keyring, sender: u64) -> List<Text> {
+fn hex_keys(keyring: Keyring, sender: u64) -> List<Text> {
   keys = keyring.by_sender.get(sender) else return []
   first = codec.hex(keys.first.bytes)
   if keys.second is some(second) { [first, codec.hex(second.bytes)] } else { [first] }
@@ -16,7 +16,7 @@ test "a line gives its sender one key or two" (sender: u64, first: [u8; 32], sec
 
   var keyring = Keyring.new()
   keyring.add_line(if each(false, true) { line.upper_ascii() } else { line })
-  expect keys_of(keyring, sender) == keys and keyring.by_sender.size == 1
+  expect hex_keys(keyring, sender) == keys and keyring.by_sender.size == 1
 }
 
 test "a blank line or a comment gives nobody a key" {

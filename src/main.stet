@@ -7,6 +7,7 @@ import net
 import serving
 import tasks
 import server/wal
+import ./admission { Policy }
 import ./ingest
 import ./journal { Journal }
 import ./keyring { Keyring }
@@ -64,10 +65,10 @@ fn serve(address: net.Address, outbox_folder: Path) {
 // 1 for any other failure.
 fn main() {
   options = cli.read<Options>("replay-guard")
-  _keys = if options.keys is some(file) { keyring.load(file.path()) } else { Keyring.new() }
+  keys = if options.keys is some(file) { keyring.load(file.path()) } else { Keyring.new() }
   _serving = serving.begin()
   data = options.data.path()
-  (log, recovered) = journal.open(data, options.max_senders)
+  (log, recovered) = journal.open(data, options.max_senders, Policy { keyring: keys })
   with wal.Wal = take log {
     with Journal = take recovered {
       tasks.cancel_when(() => serve(options.listen, "{data}/outbox"), journal.run_writer)

@@ -1,0 +1,146 @@
+// Signed readings, through the real main. "Case" numbers are those of the ticket that added them.
+import codec
+import tasks
+import server/scenarios { count_writes_containing, kill, send_sigterm, wait }
+import ./helpers {
+  exchange, is_in_log, key_a, key_b, send, send_signed, signed_reading, start_with, take_outbox,
+  write_log,
+}
+import ./main
+
+with scenarios
+
+fn with_keys(keys: Str?, options: [Str] = [], scene: fn()) {
+  scenarios.run(main.main, autostart: false, () => {
+    start_with(keys, options)
+    scene()
+  })
+}
+
+fn from_hex(hex: Str) -> List<u8> { codec.from_hex(hex) else panic("it's hex") }
+
+// Case 1. The record is 7's unsigned 1, as the release before signing writes it.
+fn sign_after_old_data() {
+  write_log([from_hex("c1802a83aa44766b3a7441610107")])
+  start_with("7 {key_a}")
+  expect send_signed(key_a, 7, 1) == "DUP2"
+
+  id_and_number = from_hex("00000000000000070000000000000002")
+  signature = from_hex("45fa73b05dd7abf029789bf2c9c343ced325604f5524c40616a9c92705e85697")
+  reply_signature = from_hex("ca313933b2a8e5d6a84734121cf3cb7a7778a5261b44e8588203e8e3aff4de54")
+  expect exchange("radio", concat(["TLM2", id_and_number, "21.5C", signature]))
+    == concat(["ACK2", id_and_number, reply_signature])
+
+  wait(2s)
+  expect take_outbox() == ["7 1 61", "7 2 32312e3543"]
+}
+
+// Case 2.
+fn refuse_forgeries() {
+  var flipped = signed_reading(key_a, 7, 3)
+  flipped[12] ^= 0x80
+  expect exchange("radio", flipped).is_empty()
+  expect send_signed(key_b, 7, 3) == ""
+  expect send(7, 1) == "" and send(7, 1_000_000) == ""
+  expect send_signed(key_a, 8, 1) == ""
+  wait(2s)
+  expect take_outbox().is_empty()
+  expect send_signed(key_a, 7, 3) == "ACK2"
+}
+
+// Case 3.
+fn change_key() {
+  start_with("7 {key_a} {key_b}")
+  expect send_signed(key_b, 7, 3) == "DUP2"
+  expect send_signed(key_a, 7, 1027) == "ACK2"
+  expect send_signed(key_b, 7, 3) == "OLD2"
+
+  start_with("7 {key_b}")
+  expect send_signed(key_a, 7, 4) == "" and send_signed(key_b, 7, 4) == "ACK2"
+}
+
+// Case 4.
+fn shut_out() {
+  kill()
+  start_with(none)
+  expect send(7, 5) == "" and send_signed(key_b, 7, 5) == ""
+  wait(61m, jumps: 3)
+  expect not is_in_log("21.5C")
+  kill()
+  start_with(none)
+  expect send(7, 5) == "" and send_signed(key_b, 7, 5) == ""
+  expect send(8, 1) == "ACK1"
+
+  start_with("7 {key_b}")
+  expect send_signed(key_b, 7, 5) == "ACK2"
+}
+
+// Case 5.
+fn go_back_before_signing() {
+  start_with("8 {key_a}")
+  expect send_signed(key_a, 8, 1) == "DUP2" and send(8, 2) == ""
+  start_with(none)
+  expect send(8, 2) == "ACK1"
+}
+
+test "sensors move to signing, change keys and are shut out, on one data folder" {
+  scenarios.run(main.main, autostart: false, () => {
+    sign_after_old_data()
+    refuse_forgeries()
+    change_key()
+    shut_out()
+    go_back_before_signing()
+  })
+}
+
+test "a signed reading with any bit flipped gets no reply, and spends nothing" {
+  with_keys("6 {key_a}\n7 {key_a}", () => {
+    genuine = signed_reading(key_a, 7, 1, "a")
+    for bit in 0..8 * genuine.size {
+      var changed = copy genuine
+      changed[bit / 8] ^= u8(1) << (bit % 8)
+      expect exchange("radio", changed).is_empty()
+    }
+
+    expect send_signed(key_a, 7, 1, "a") == "ACK2"
+    wait(2s)
+    expect take_outbox() == ["7 1 61"]
+  })
+}
+
+test "a signed reply isn't a reading, even with a reading's tag" {
+  with_keys("7 {key_a}", () => {
+    reply = exchange("radio", signed_reading(key_a, 7, 1))
+    expect reply.size == 52 and exchange("radio", reply).is_empty()
+    expect exchange("radio", concat([each("TLM1", "TLM2"), reply[4..]])).is_empty()
+  })
+}
+
+test "of copies that arrive together, one genuine one is accepted" {
+  with_keys("7 {key_a} {key_b}", () => {
+    (unsigned, tags) = simulate(
+      only: [],
+      () => tasks.all(
+        () => send(7, 1, "forged"),
+        () => tasks.map([key_a[..], key_b], key => send_signed(key, 7, 1, "a", link: key)),
+      ),
+    )
+
+    expect unsigned == "" and tags.sorted() == ["ACK2", "DUP2"]
+    wait(2s)
+    expect take_outbox() == ["7 1 61"]
+  })
+}
+
+test "no key is ever written to the disk" {
+  // These keys' bytes are text, so that they can be looked for.
+  keys: List<Text> = ["k".repeat(32), "q".repeat(32)]
+  with_keys("7 {codec.hex(keys[0])} {codec.hex(keys[1])}", () => {
+    before = keys.map(key => count_writes_containing(codec.hex(key)))
+    for number, key in keys { expect send_signed(codec.hex(key), 7, u64(number)) == "ACK2" }
+    wait(61m, jumps: 3)
+    send_sigterm()
+    expect keys.all(key => count_writes_containing(key) == 0)
+    expect keys.map(key => count_writes_containing(codec.hex(key))) == before
+  })
+}
