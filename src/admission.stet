@@ -6,7 +6,11 @@ import ./protocol { Message }
 
 pub data Policy { keyring: Keyring }
 
-pub type Refusal = not_genuine | has_key | has_signed
+pub table Refusal | explanation: Literal {
+  not_genuine     | "its signature isn't genuine"
+  has_key         | "it's unsigned, and its sender has a key"
+  has_signed      | "it's unsigned, and its sender has had a signed reading accepted"
+}
 
 // Returns the key that signed the reading, or none for one that may go unsigned. `has_signed` says
 // whether its sender has ever had a signed reading accepted.

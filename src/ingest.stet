@@ -15,16 +15,25 @@ const warning_interval = 1m
 data Arrival { peer: net.Peer, message: protocol.Message }
 data Reply { peer: net.Peer, datagram: List<u8> }
 
+// Keeps one kind of warning from filling the log.
+type Throttle { next_warning: MonotonicTime }
+
+fn Throttle.new() -> Throttle { Throttle { next_warning: Clock.monotonic() } }
+
+fn Throttle.warn(edit self, warning: LogLine) {
+  if Clock.monotonic() < @next_warning { return }
+  Log.line(warning)
+  @next_warning = Clock.monotonic() + warning_interval
+}
+
 // Serves until it's canceled.
 pub fn serve(socket: net.Socket) {
-  var next_warning = Clock.monotonic()
+  // Anyone can cause a refusal, so those mustn't use up the other warning's turn.
+  var problems = Throttle.new(), refusals = Throttle.new()
   while receive_burst(socket) is some(arrivals) {
     // A shutdown lets the burst finish, so that what was accepted is acknowledged.
-    outcome = as_cleanup(() => answer(socket, arrivals))
-    if outcome is some(problem) and Clock.monotonic() >= next_warning {
-      Log.line("turning readings away: {problem}")
-      next_warning = Clock.monotonic() + warning_interval
-    }
+    outcome = as_cleanup(() => answer(socket, arrivals, edit refusals))
+    if outcome is some(problem) { problems.warn("turning readings away: {problem}") }
   }
 }
 
@@ -62,8 +71,9 @@ fn add_if_reading(edit arrivals: List<Arrival>, peer: net.Peer, datagram: [u8]) 
 }
 
 // A sender that gets no reply sends again, so silence is the answer when there's no room or the
-// disk fails. Returns the reason if any reading was turned away, which a refused one isn't.
-fn answer(socket: net.Socket, arrivals: [Arrival]) -> LogLine? {
+// disk fails. Returns the reason if any reading was turned away. A refusal is logged here, so that
+// it doesn't wait for the disk.
+fn answer(socket: net.Socket, arrivals: [Arrival], edit refusals: Throttle) -> LogLine? {
   // **On disk first.** Every verdict is reached, then all that's in the log is synced, and only
   // then is anyone told. That includes a duplicate, whose first copy may not have been synced yet.
   claim before Journal.offer { not wal.last_seq called }
@@ -91,9 +101,11 @@ fn answer(socket: net.Socket, arrivals: [Arrival]) -> LogLine? {
     invariant replies.map(reply => (reply.peer, reply.datagram[..]))
       == replies_owed(arrivals, Journal.offer.calls)
 
+    reading = arrival.message.reading
     told = Journal.offer(arrival.message) catch e {
       match e {
-        Refusal(_) => {}
+        Refusal(why) =>
+          refusals.warn("refused a reading from sender {reading.sender}: {why.explanation}")
         journal.NoRoom(why) => problem = "{why}"
         system.FsError(why) => problem = "{why}"
       }
@@ -101,7 +113,7 @@ fn answer(socket: net.Socket, arrivals: [Arrival]) -> LogLine? {
       continue
     }
 
-    datagram = protocol.reply(arrival.message.reading, told.verdict, told.key)
+    datagram = protocol.reply(reading, told.verdict, told.key)
     replies.push(Reply { peer: arrival.peer, datagram })
   }
 

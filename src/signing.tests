@@ -1,7 +1,9 @@
 // Signed readings, through the real main. "Case" numbers are those of the ticket that added them.
 import codec
 import tasks
-import server/scenarios { count_writes_containing, kill, send_sigterm, wait }
+import server/scenarios {
+  Checkpoint, checkpoint, count_writes_containing, kill, send_sigterm, set_disk_fault, wait,
+}
 import ./helpers {
   exchange, is_in_log, key_a, key_b, send, send_signed, signed_reading, start_with, take_outbox,
   write_log,
@@ -18,6 +20,10 @@ fn with_keys(keys: Str?, options: [Str] = [], scene: fn()) {
 }
 
 fn from_hex(hex: Str) -> List<u8> { codec.from_hex(hex) else panic("it's hex") }
+
+fn refusals_logged(since: Checkpoint) -> List<Text> {
+  since.log_lines().filter(line => line.contains("refused"))
+}
 
 // Case 1. The record is 7's unsigned 1, as the release before signing writes it.
 fn sign_after_old_data() {
@@ -37,6 +43,7 @@ fn sign_after_old_data() {
 
 // Case 2.
 fn refuse_forgeries() {
+  since = checkpoint()
   var flipped = signed_reading(key_a, 7, 3)
   flipped[12] ^= 0x80
   expect exchange("radio", flipped).is_empty()
@@ -45,6 +52,7 @@ fn refuse_forgeries() {
   expect send_signed(key_a, 8, 1) == ""
   wait(2s)
   expect take_outbox().is_empty()
+  expect refusals_logged(since) is [line] and line.contains("sender 7:")
   expect send_signed(key_a, 7, 3) == "ACK2"
 }
 
@@ -142,5 +150,54 @@ test "no key is ever written to the disk" {
     send_sigterm()
     expect keys.all(key => count_writes_containing(key) == 0)
     expect keys.map(key => count_writes_containing(codec.hex(key))) == before
+  })
+}
+
+test "a refusal is logged with its sender and its reason" {
+  with_keys("7 {key_a}\n8 {key_a}", () => {
+    expect send_signed(key_a, 7, 1) == "ACK2" and send_signed(key_a, 8, 1) == "ACK2"
+    start_with("7 {key_a}")
+    since = checkpoint()
+    (tag, words) = match each(0..4) {
+      0 => (send_signed(key_b, 7, 2), "sender 7: its signature isn't genuine")
+      1 => (send_signed(key_a, 8, 2), "sender 8: its signature isn't genuine")
+      2 => (send(7, 2), "sender 7: it's unsigned, and its sender has a key")
+      else => (send(8, 2), "sender 8: it's unsigned, and its sender has had a signed reading")
+    }
+
+    expect tag == "" and since.log_lines() is [line] and line.contains(words)
+  })
+}
+
+test "a refusal is logged at once, even if it shares a slow sync, and a short TLM2 isn't one" {
+  with_keys("7 {key_a}", () => {
+    since = checkpoint()
+    expect exchange("radio", signed_reading(key_a, 7, 1)[..51]).is_empty()
+    expect refusals_logged(since).is_empty()
+
+    // The first sync ends after 5 s. The other two readings wait for it, and then come as one
+    // burst.
+    set_disk_fault(:slow(5s))
+    expect send(8, 1) == "" and send(8, 2) == "" and send(7, 1) == ""
+    wait(4s)
+    expect refusals_logged(since).size == 1
+    set_disk_fault(:ok)
+  })
+}
+
+test "refusals are logged once a minute, and don't hold back the other warning" {
+  with_keys("7 {key_a}", ["--max-senders", "0"], () => {
+    since = checkpoint()
+    for round in 0..15 {
+      expect send(7, 1) == "" and send(8, 1) == ""
+      if round == 0 {
+        expect since.was_logged("turning readings away: there are as many senders")
+      }
+
+      wait(9500ms)
+    }
+
+    expect refusals_logged(since).size == 3
+    expect since.log_lines().count(line => line.contains("turning readings away")) == 3
   })
 }
