@@ -228,13 +228,18 @@ pub fn LoggedState.offer(edit self, message: Message) -> Answer
 // The limits that README.md and NOTES.md give.
 spec fn LoggedState.has_room_for(self, sender: u64) -> Bool {
   @state.backlog.sum(reading => 64 + reading.payload.size) < 32 * 1024 * 1024
-    and (history.knows(@state.log, sender) or history.sender_count(@state.log) < @max_senders)
+    and (history.knows(@state.log, sender)
+      or @policy.keyring.has(sender)
+      or history.sender_count(@state.log) < @max_senders)
 }
 
 fn LoggedState.check_room_for(self, sender: u64) fails NoRoom {
   if @state.backlog_bytes >= max_backlog_bytes { fail :backlog_full }
   if @state.knows(sender) { return }
-  if @state.sender_count() >= @max_senders { fail :too_many_senders }
+
+  // Made-up ids can't take the place of a sender that has a key.
+  has_key = @policy.keyring.has(sender)
+  if not has_key and @state.sender_count() >= @max_senders { fail :too_many_senders }
   if not config.has_memory_for_growth() { fail :low_memory }
 }
 

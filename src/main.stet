@@ -38,7 +38,7 @@ claim never uses files except [
 data Options is cli.Cli {
   listen: net.Address,            // where sensors send their datagrams
   data: cli.File,                 // the folder for the log and the outbox
-  max_senders: Size = 1_000_000,  // how many senders to keep windows for
+  max_senders: Size = 1_000_000,  // with this many senders, a new one needs a key
   keys: cli.File?,                // the file of senders' keys
 }
 

@@ -4,7 +4,9 @@ import server/scenarios {
   checkpoint, kill, power_loss, read_file, remove_file, send_sigterm, set_disk_fault, start, wait,
   write_file,
 }
-import ./helpers { batch_path, exchange, flags, is_in_log, send, take_outbox }
+import ./helpers {
+  batch_path, exchange, flags, is_in_log, key_a, send, send_signed, start_with, take_outbox,
+}
 
 with scenarios
 
@@ -296,17 +298,18 @@ test "while readings are turned away, the log says why once a minute" {
 test "a full backlog turns readings away until the outbox works again" {
   set_time_limit(120s)
   with_server(() => {
+    start_with("8 {key_a}")
     write_file(batch_path(1), "")
     expect send(7, 0) == "ACK1"
     wait(2s)
 
     largest = List.filled(65_487, u8(0))
     for number in 1..=512 { expect send(7, u64(number), largest) == "ACK1" }
-    expect send(7, 513) == ""
+    expect send(7, 513) == "" and send_signed(key_a, 8, 1) == ""
     expect send(7, 512) == "DUP1"
 
     remove_file(batch_path(1))
     wait(2s)
-    expect send(7, 513) == "ACK1"
+    expect send(7, 513) == "ACK1" and send_signed(key_a, 8, 1) == "ACK2"
   })
 }

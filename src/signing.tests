@@ -91,6 +91,14 @@ fn go_back_before_signing() {
   expect send(8, 2) == "ACK1"
 }
 
+// Case 6.
+fn join_when_full() {
+  start_with("9 {key_a}", ["--max-senders", "2"])
+  expect send(10, 1) == "" and send_signed(key_a, 9, 1) == "ACK2"
+  start_with("9 {key_a}", ["--max-senders", "3"])
+  expect send(10, 1) == ""
+}
+
 test "sensors move to signing, change keys and are shut out, on one data folder" {
   scenarios.run(main.main, autostart: false, () => {
     sign_after_old_data()
@@ -98,6 +106,7 @@ test "sensors move to signing, change keys and are shut out, on one data folder"
     change_key()
     shut_out()
     go_back_before_signing()
+    join_when_full()
   })
 }
 
@@ -199,5 +208,12 @@ test "refusals are logged once a minute, and don't hold back the other warning" 
 
     expect refusals_logged(since).size == 3
     expect since.log_lines().count(line => line.contains("turning readings away")) == 3
+  })
+}
+
+test "a key takes no room until its sender has had a reading accepted" {
+  with_keys("7 {key_a}\n8 {key_a}", ["--max-senders", "1"], () => {
+    expect send(7, 1) == "" and send_signed(key_b, 8, 1) == ""
+    expect send(1, 1) == "ACK1" and send(2, 1) == ""
   })
 }
