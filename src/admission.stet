@@ -4,12 +4,13 @@ must only panic explicitly
 import ./keyring { Key, Keyring }
 import ./protocol { Message }
 
-pub data Policy { keyring: Keyring }
+pub data Policy { keyring: Keyring, is_signed_only: Bool }
 
 pub table Refusal | explanation: Literal {
   not_genuine     | "its signature isn't genuine"
   has_key         | "it's unsigned, and its sender has a key"
   has_signed      | "it's unsigned, and its sender has had a signed reading accepted"
+  signed_only     | "it's unsigned, and --signed-only is on"
 }
 
 // Returns the key that signed the reading, or none for one that may go unsigned. `has_signed` says
@@ -26,6 +27,7 @@ pub fn Policy.admit(self, message: Message, has_signed: Bool) -> Key? fails Refu
 
   if @keyring.has(sender) { fail :has_key }
   if has_signed { fail :has_signed }
+  if @is_signed_only { fail :signed_only }
   none
 }
 
@@ -33,7 +35,7 @@ pub fn Policy.admit(self, message: Message, has_signed: Bool) -> Key? fails Refu
 
 pub spec fn Policy.allows(self, message: Message, has_signed: Bool) -> Bool {
   if message.signature is not none { return @is_genuine(message) }
-  not @keyring.has(message.reading.sender) and not has_signed
+  not @keyring.has(message.reading.sender) and not has_signed and not @is_signed_only
 }
 
 pub spec fn Policy.is_genuine(self, message: Message) -> Bool {

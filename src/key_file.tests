@@ -67,3 +67,9 @@ test "a good key file lets the server start, even if it's empty" {
     expect send(8, 1) == "ACK1"
   })
 }
+
+test "--signed-only without --keys stops the start with 2" {
+  with_stopped_server(() => {
+    expect expect_bad_start("--signed-only").contains("--signed-only needs --keys")
+  })
+}

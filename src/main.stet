@@ -1,4 +1,4 @@
-// replay-guard --listen HOST:PORT --data FOLDER [--max-senders N] [--keys FILE]
+// replay-guard --listen HOST:PORT --data FOLDER [--max-senders N] [--keys FILE [--signed-only]]
 //
 // Takes in telemetry over UDP. README.md describes the protocol.
 import cli
@@ -40,7 +40,8 @@ data Options is cli.Cli {
   data: cli.File,                 // the folder for the log and the outbox
   max_senders: Size = 1_000_000,  // with this many senders, a new one needs a key
   keys: cli.File?,                // the file of senders' keys
-}
+  signed_only: Bool,              // refuse every unsigned reading
+} where not signed_only or keys is not none, "--signed-only needs --keys"
 
 fn serve(address: net.Address, outbox_folder: Path) {
   // The restart after a crash needs a checkpoint, or repeated crashes would keep growing the log.
@@ -66,9 +67,10 @@ fn serve(address: net.Address, outbox_folder: Path) {
 fn main() {
   options = cli.read<Options>("replay-guard")
   keys = if options.keys is some(file) { keyring.load(file.path()) } else { Keyring.new() }
+  policy = Policy { keyring: keys, is_signed_only: options.signed_only }
   _serving = serving.begin()
   data = options.data.path()
-  (log, recovered) = journal.open(data, options.max_senders, Policy { keyring: keys })
+  (log, recovered) = journal.open(data, options.max_senders, policy)
   with wal.Wal = take log {
     with Journal = take recovered {
       tasks.cancel_when(() => serve(options.listen, "{data}/outbox"), journal.run_writer)

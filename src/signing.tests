@@ -99,6 +99,14 @@ fn join_when_full() {
   expect send(10, 1) == ""
 }
 
+// Case 7, whose damage is in damage.tests.
+fn require_signing() {
+  start_with("9 {key_a}", ["--signed-only"])
+  since = checkpoint()
+  expect send(8, 2) == "" and send(8, 3) == "" and send_signed(key_a, 9, 2) == "ACK2"
+  expect refusals_logged(since) is [line] and line.contains("8: it's unsigned, and --signed-only")
+}
+
 test "sensors move to signing, change keys and are shut out, on one data folder" {
   scenarios.run(main.main, autostart: false, () => {
     sign_after_old_data()
@@ -107,6 +115,7 @@ test "sensors move to signing, change keys and are shut out, on one data folder"
     shut_out()
     go_back_before_signing()
     join_when_full()
+    require_signing()
   })
 }
 
