@@ -2,7 +2,9 @@
 // its disk fail at each of its steps.
 import tasks
 import server/scenarios { kill, power_loss, remove_file, send_sigterm, start, wait, write_file }
-import ./helpers { Id, batch_path, expected_tag, flags, send, take_outbox }
+import ./helpers {
+  Id, batch_path, expected_tag, flags, key_a, key_b, send, send_signed, start_with, take_outbox,
+}
 import ./main
 
 // What the sensors and the reader have seen, which no crash of the server takes back.
@@ -81,16 +83,33 @@ fn payload_of(id: Id) -> u8 { u8.wrap(id.0 +% id.1) }
 
 fn line_of(id: Id) -> Text { "{id.0} {id.1} {Int(payload_of(id)).hex(2)}" }
 
+// This sender signs, with either of its keys.
+const signer: u64 = 9
+const signer_line = "{signer} {key_a} {key_b}"
+
 // Each try has a socket of its own, so that a late reply isn't taken for a later try's.
 fn try_sending(id: Id) -> Text {
   earlier = Witness.confirmed()
   Witness.note_send(id)
-  tag = send(id.0, id.1, [payload_of(id)], link: "radio {Random.below(1 << 60)}")
+  link = "radio {Random.below(1 << 60)}"
+  tag = if id.0 == signer {
+    key = if Random.below(2) == 0 { key_a } else { key_b }
+    as_unsigned(send_signed(key, id.0, id.1, [payload_of(id)], link))
+  } else {
+    send(id.0, id.1, [payload_of(id)], link)
+  }
+
   Witness.note_reply(id, tag)
 
   // No crash moves a window back.
   expect expected_tag(earlier, id) != "OLD1" or tag is "OLD1" | ""
   tag
+}
+
+// The witness counts a signed reply as it does an unsigned one.
+fn as_unsigned(tag: Str) -> Text {
+  expect tag is "ACK2" | "DUP2" | "OLD2" | ""
+  tag.replace("2", "1")
 }
 
 fn empty_outbox() {
@@ -186,5 +205,43 @@ test "the same holds as a window jumps ahead, with readings that come out of ord
     })
 
     expect_exactly_once(ids)
+  })
+}
+
+// If this were accepted, the signer's real numbers would be too old for good.
+fn try_forging() -> Text {
+  send(signer, 1_000_000, link: "forger {Random.below(1 << 60)}")
+}
+
+test "the same holds for signed readings, with a forger about" {
+  ids: List<Id> = [(signer, 1), (signer, 1025), (7, 1)]
+  with_watched_server(() => {
+    start_with(signer_line)
+    simulate(() => {
+      (_, forged) = tasks.all(() => tasks.map([ids[0], ids[0], ids[2]], try_sending), try_forging)
+      empty_outbox()
+      _ = tasks.map(ids, try_sending)
+      expect forged == "" and try_forging() == ""
+    })
+
+    expect_exactly_once(ids)
+  })
+}
+
+test "whatever fails, a sender is shut out just if a signed reading of its was accepted" {
+  has_checkpoint = each(false, true)
+  with_watched_server(() => {
+    start_with(signer_line)
+    simulate(() => {
+      _ = try_sending((signer, 1))
+      if has_checkpoint { wait(61m, jumps: 3) }
+    })
+
+    power_loss()
+    start_with(none)
+    empty_outbox()
+    was_accepted = Witness.passed_on() == [(signer, 1)]
+    expect was_accepted or Witness.confirmed().is_empty()
+    expect try_forging() == if was_accepted { "" } else { "ACK1" }
   })
 }

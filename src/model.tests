@@ -1,6 +1,8 @@
 // Runs generated steps on the real server, and on a plain list of all that was accepted.
 import server/scenarios { kill, power_loss, send_sigterm, start, wait }
-import ./helpers { Id, expected_tag, flags, send, take_outbox }
+import ./helpers {
+  Id, expected_tag, flags, key_a, key_b, send, send_signed, start_with, take_outbox,
+}
 import ./main
 
 with scenarios
@@ -27,9 +29,9 @@ fn cause(event: Event) {
     :power_loss => power_loss()
     :shutdown => send_sigterm()
   }
-
-  if event is :kill | :power_loss | :shutdown { start([]) }
 }
+
+fn is_stop(event: Event) -> Bool { event is :kill | :power_loss | :shutdown }
 
 test "the replies and the outbox agree with a plain list" (rounds: Rounds, is_near_top: Bool) {
   lowest = if is_near_top { u64.max_value() - (5 * 512 + 1) } else { 0 }
@@ -47,10 +49,89 @@ test "the replies and the outbox agree with a plain list" (rounds: Rounds, is_ne
       }
 
       cause(event)
+      if is_stop(event) { start([]) }
       lines.extend(take_outbox())
     }
 
     wait(1500ms)
     expect lines + take_outbox() == expected_lines
+  })
+}
+
+// ## With keys, which change at each start
+
+type KeyName = a | b
+type KeyNames = List<KeyName> where it.size <= 2
+type MaxSenders = Size where it <= 2
+
+// `keys` has each sender's, and is none for a start without --keys.
+data Options { keys: [KeyNames; 2]?, is_signed_only: Bool, max_senders: MaxSenders }
+
+type SignedArrivals = List<(Sender, HalfWindows, Offset, KeyName?)> where it.size <= 8
+type Runs = List<(Options, SignedArrivals, Bool, Event)> where it.size <= 5
+
+fn hex_of(name: KeyName) -> Text {
+  if name is :a { key_a } else { key_b }
+}
+
+fn start_with_options(options: Options) {
+  limit = "--max-senders={options.max_senders}"
+  keys = options.keys else return start_with(none, [limit])
+  var lines = ""
+  for sender, names in keys {
+    if not names.is_empty() { lines.add("{sender} {names.map(hex_of).join(" ")}\n") }
+  }
+
+  start_with(lines, if options.is_signed_only { [limit, "--signed-only"] } else { [limit] })
+}
+
+type Model { accepted: List<Id> = [], signers: Set<u64> = Set() }
+
+// Returns the reply's tag, or "" if there's none.
+fn Model.receive(edit self, options: Options, id: Id, signed_with: KeyName?) -> Text {
+  keys: List<KeyName> = if options.keys is some(all) { all[Int(id.0)] } else { [] }
+  is_refused = if signed_with is some(key) {
+    not keys.has(key)
+  } else {
+    not keys.is_empty()
+      or @signers.has(id.0)
+      or (options.keys is not none and options.is_signed_only)
+  }
+
+  senders = Set.of(@accepted.map(((sender, _)) => sender))
+  has_room = senders.has(id.0) or not keys.is_empty() or senders.size < options.max_senders
+  if is_refused or not has_room { return "" }
+
+  tag = expected_tag(@accepted, id)
+  if tag == "ACK1" { @accepted.push(id) }
+  if signed_with is none { return tag }
+  if tag == "ACK1" { @signers.add(id.0) }
+  tag.replace("1", "2")
+}
+
+test "they agree too as senders gain, change and lose keys" (runs: Runs) {
+  scenarios.run(main.main, settings: flags, () => {
+    var model = Model {}, lines = List<Text>()
+    for (options, arrivals, has_checkpoint, event) in runs {
+      start_with_options(options)
+      for (sender, half_windows, offset, signed_with) in arrivals {
+        number = half_windows * 512 + offset
+        tag = if signed_with is some(name) {
+          send_signed(hex_of(name), sender, number, "a")
+        } else {
+          send(sender, number, "a")
+        }
+
+        expect tag == model.receive(options, (sender, number), signed_with)
+      }
+
+      if has_checkpoint { cause(:checkpoint) }
+      cause(event)
+      lines.extend(take_outbox())
+    }
+
+    start_with(none)
+    wait(1500ms)
+    expect lines + take_outbox() == model.accepted.map(((sender, number)) => "{sender} {number} 61")
   })
 }
