@@ -2,15 +2,22 @@
 import exec
 import io
 import net
+import sha256
 import tasks
 
 pub const burst_size = 100  // Small enough for a socket's buffer.
 
-pub data Reply { tag: Text, sender: Int }
+pub data Reply { tag: Text, sender: Int, datagram: List<u8> }
 
-pub fn launch(port: net.Port, options: exec.Start = exec.Start { error: :inherit }) -> exec.Child {
+pub fn launch(
+  port: net.Port,
+  options: exec.Start = exec.Start { error: :inherit },
+  has_keys: Bool = false,
+) -> exec.Child {
   program = Env.get("PROGRAM") else panic("PROGRAM isn't set")
-  command = exec.any_program(program, ["--listen", "127.0.0.1:{port}", "--data", "data"])
+  var arguments: List<Text> = ["--listen", "127.0.0.1:{port}", "--data", "data"]
+  if has_keys { arguments.push("--keys=keys.txt") }
+  command = exec.any_program(program, arguments)
   :started(server) = exec.start(command, exec.Start { ..options, output: :pipe })
     else panic("the server didn't start")
   server
@@ -19,8 +26,9 @@ pub fn launch(port: net.Port, options: exec.Start = exec.Start { error: :inherit
 pub fn start_server(
   port: net.Port,
   options: exec.Start = exec.Start { error: :inherit },
+  has_keys: Bool = false,
 ) -> exec.Child {
-  server = launch(port, options)
+  server = launch(port, options, has_keys)
   if Exec.stream(server, :output)?.next() is none { panic("the server didn't start") }
   server
 }
@@ -34,13 +42,19 @@ pub fn send(socket: net.Socket, sender: Int, payload: [u8] = "x", number: u64 = 
   _ = Udp.write(socket, concat(["TLM1", u64(sender).be_bytes(), number.be_bytes(), payload]))
 }
 
+pub fn send_signed(socket: net.Socket, key: [u8], sender: Int, payload: [u8] = "x") {
+  signed = concat(["TLM2", u64(sender).be_bytes(), u64(1).be_bytes(), payload])
+  _ = Udp.write(socket, concat([signed, sha256.hmac_bytes(key, signed)]))
+}
+
 pub fn receive(socket: net.Socket) -> Reply {
   var reply = List<u8>()
-  if tasks.limit_waits(30s, () => Udp.receive(socket, edit reply, 20)) is not :ok(_, _) {
+  if tasks.limit_waits(30s, () => Udp.receive(socket, edit reply, 52)) is not :ok(_, _) {
     panic("there was no reply")
   }
 
-  Reply { tag: reply[..4].utf8_lossy(), sender: Int(reply.be64(4) else panic("a reply was short")) }
+  sender = Int(reply.be64(4) else panic("a reply was short"))
+  Reply { tag: reply[..4].utf8_lossy(), sender, datagram: reply }
 }
 
 // Sends a reading from each sender in a range, and checks the replies.

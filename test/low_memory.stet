@@ -1,13 +1,16 @@
 // Gives the built server little memory, which a scene can't do, and adds senders until some are
 // turned away.
+import codec
 import exec
 import io
 import net
 import settings
-import ./driver { connect, outbox_lines, receive, send, start_server }
+import ./driver { connect, outbox_lines, receive, send, send_signed, start_server }
 
 const burst_size = 100
 const known_sender = 0
+const sender_with_key = 1_000_000
+const key = "k".repeat(32)
 
 // At about 200 bytes each, the first number of senders fits easily in 16 MB, and the second can't.
 const min_senders = 10_000
@@ -35,11 +38,13 @@ fn expect_reply(socket: net.Socket, sender: Int, number: u64, tag: Str) {
 
 fn main() {
   port = settings.port("PORT") else panic("PORT isn't set")
-  server = start_server(port, exec.Start {
+  io.save("keys.txt", "{sender_with_key} {codec.hex(key)}\n")
+  little_memory = exec.Start {
     settings: [exec.EnvVar { name: "STET_MEMORY", value: "16M" }],
     error: :file("server.log", :truncate),
-  })
+  }
 
+  server = start_server(port, little_memory, has_keys: true)
   socket = connect(port)
   expect_reply(socket, known_sender, 1, "ACK1")
   var sender_count = 1, refused = List<Int>()
@@ -50,6 +55,9 @@ fn main() {
   }
 
   if sender_count < min_senders { panic("only {sender_count} senders had room") }
+
+  // A key doesn't make up for short memory, so the next reply isn't to this reading.
+  send_signed(socket, key, sender_with_key)
   expect_reply(socket, known_sender, 2, "ACK1")
   if exec.stop(server, :term, 30s) is not :exited(0) { panic("the server didn't stop cleanly") }
   if not io.read_text("server.log").contains("no memory for another sender") {
