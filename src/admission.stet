@@ -1,8 +1,9 @@
 // Decides whether a reading may be taken as its sender's own.
 must only panic explicitly
 
-import ./keyring { Key, Keyring }
+import ./keyring { Keyring }
 import ./protocol { Message }
+import ./signing_key { Key }
 
 pub data Policy { keyring: Keyring, is_signed_only: Bool }
 

@@ -10,8 +10,8 @@ import server/config
 import server/wal
 import ./admission { Policy, Refusal }
 import ./history
-import ./keyring { Key }
 import ./protocol { Message, Reading, Verdict }
+import ./signing_key { Key }
 import ./state { Record, State }
 
 pub shared port Journal = LoggedState { offer, batch_count, next_batch, note_draft, dump }

@@ -1,16 +1,11 @@
-// The senders' keys. Only this module can read a key's bytes, so no other can log or save them.
+// Each sender's keys, and the file that they're read from.
 must only panic explicitly
 
-import arrays
-import codec
 import io
-import sha256
 import server/config
+import ./signing_key { Key }
 
-const key_size = 32
 const separators = ascii_set(" \t")
-
-pub type Key { bytes: [u8; key_size] }
 
 // A second key lets the first be changed without a gap.
 data SenderKeys { first: Key, second: Key? }
@@ -27,9 +22,9 @@ pub fn Keyring.new() -> Keyring { Keyring {} }
 
 // Reads a key file, which README.md describes. Any failure has the exit code 2.
 pub fn load(path: Path) -> Keyring {
-  var keyring = Keyring.new(), line_number = u64(0)
+  var keyring = Keyring.new(), line_number = 0
   io.reader(path).each_line(line => {
-    line_number = line_number.checked_add(1) else panic("no file is that long")
+    line_number += 1
     keyring.add_line(line)
   }) catch e {
     fail config.exit_error(2, match e {
@@ -51,16 +46,15 @@ fn Keyring.add_line(edit self, line: [u8]) fails BadLine {
 
 fn parse_entry(text: [u8]) -> (u64, SenderKeys)? {
   match text.split_in(separators).filter(word => not word.is_empty()) {
-    [id, first] => (try id.to_u64(), SenderKeys { first: try parse_key(first), second: none })
+    [id, first] => (try id.to_u64(), SenderKeys { first: try Key.from_hex(first), second: none })
     [id, first, second] => {
-      (try id.to_u64(), SenderKeys { first: try parse_key(first), second: try parse_key(second) })
+      (
+        try id.to_u64(),
+        SenderKeys { first: try Key.from_hex(first), second: try Key.from_hex(second) },
+      )
     }
     else => none
   }
-}
-
-fn parse_key(hex: [u8]) -> Key? {
-  Key { bytes: try arrays.from_list<key_size, u8>(try codec.from_hex(hex)) }
 }
 
 pub fn Keyring.has(self, sender: u64) -> Bool { @by_sender.has(sender) }
@@ -79,15 +73,7 @@ pub fn Keyring.key_that_signed(self, sender: u64, signed: [u8], signature: [u8])
   }
 
   keys = try @by_sender.get(sender)
-  if sha256.verify(keys.first.bytes, signed, signature) { return keys.first }
+  if keys.first.verify(signed, signature) { return keys.first }
   second = try keys.second
-  if sha256.verify(second.bytes, signed, signature) { second } else { none }
-}
-
-pub spec fn Key.signature_of(self, signed: [u8]) -> [u8] { sha256.hmac_of(@bytes, signed) }
-
-pub fn Key.sign(self, signed: [u8]) -> [u8; 32] {
-  claim result == @signature_of(signed)
-
-  sha256.hmac(@bytes, signed).to_send()
+  if second.verify(signed, signature) { second } else { none }
 }

@@ -1,11 +1,8 @@
+import codec
+import sha256
+
 const a = "11".repeat(32)
 const b = "22".repeat(32)
-
-fn hex_keys(keyring: Keyring, sender: u64) -> List<Text> {
-  keys = keyring.by_sender.get(sender) else return []
-  first = codec.hex(keys.first.bytes)
-  if keys.second is some(second) { [first, codec.hex(second.bytes)] } else { [first] }
-}
 
 test "a line gives its sender one key or two" (sender: u64, first: [u8; 32], second: [u8; 32]?) {
   var keys: List<Text> = [codec.hex(first)]
@@ -16,7 +13,10 @@ test "a line gives its sender one key or two" (sender: u64, first: [u8; 32], sec
 
   var keyring = Keyring.new()
   keyring.add_line(if each(false, true) { line.upper_ascii() } else { line })
-  expect hex_keys(keyring, sender) == keys and keyring.by_sender.size == 1
+  expect keyring.by_sender.size == 1
+  found = keyring.by_sender.get(sender) else panic("the sender has no keys")
+  expect found.first.sign("x") == sha256.hmac_bytes(first, "x")
+  expect found.second?.sign("x") == second.map(key => sha256.hmac_bytes(key, "x"))
 }
 
 test "a blank line or a comment gives nobody a key" {

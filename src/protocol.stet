@@ -2,7 +2,7 @@
 // four letters, and then the sender's id and the sequence number, as big-endian 64-bit numbers. One
 // whose tag ends in 2 ends with a signature of all that precedes it.
 import arrays
-import ./keyring { Key }
+import ./signing_key { Key }
 
 const unsigned_tag = "TLM1"
 const signed_tag = "TLM2"
