@@ -57,7 +57,11 @@ fn parse_entry(text: [u8]) -> (u64, SenderKeys)? {
   }
 }
 
-pub fn Keyring.has(self, sender: u64) -> Bool { @by_sender.has(sender) }
+pub fn Keyring.has(self, sender: u64) -> Bool {
+  claim result == not @keys_of(sender).is_empty()
+
+  @by_sender.has(sender)
+}
 
 pub spec fn Keyring.keys_of(self, sender: u64) -> [Key] {
   keys = @by_sender.get(sender) else return []

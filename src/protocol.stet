@@ -106,6 +106,21 @@ pub spec fn reply_bytes(reading: Reading, verdict: Verdict, key: Key?) -> [u8] {
   signed + signer.signature_of(signed)
 }
 
+// A signature is checked against every byte of the datagram that precedes it.
+pub proof fn signature_covers_datagram(datagram: List<u8>, key: Key) {
+  claim if parse(datagram) is some(message) and message.signature is not none {
+    message.is_signed_with(key)
+      == (datagram[datagram.size - 32..] == key.signature_of(datagram[..datagram.size - 32]))
+  }
+
+  if parse(datagram) is some(message) and message.signature is not none {
+    big_endian_order(big_endian_bytes(message.reading.sender, 8), datagram[4..12])
+    big_endian_order(big_endian_bytes(message.reading.number, 8), datagram[12..20])
+    prove header_bytes("TLM2", message.reading) + message.reading.payload
+      == datagram[..datagram.size - 32]
+  }
+}
+
 // A reply is never longer than its reading, and isn't a reading itself. So a forged address can't
 // amplify a flood, or set two servers answering each other.
 pub proof fn reply_is_harmless(datagram: List<u8>, verdict: Verdict, key: Key?) {
