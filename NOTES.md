@@ -44,6 +44,6 @@ what it has synced. README.md's limits say which damage goes unnoticed.
 - If readings can't be passed on at a shutdown, it still exits with 0, and the next start does it.
 - While readings are being turned away, the log says why at most once a minute.
 - Refusals have their own line a minute, which never holds that warning back. If several reasons
-  apply, it gives the first in README.md's list. A datagram that's ignored isn't a refusal.
+  apply, it gives the first in README.md's list of them. A datagram that's ignored isn't a refusal.
 - In the key file, an id may have leading zeros but no sign, a comment may be indented but can't
   follow a key, and a byte-order mark at the start is skipped. A file with no keys is allowed.

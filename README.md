@@ -1,6 +1,7 @@
 # Telemetry Replay Guard
 Takes in sensors' readings over UDP, acknowledges each new one once it's on disk, passes it on, and
 drops replays. It keeps a sliding window of 1024 numbers for each sender, which outlasts any crash.
+Sensors that have a key sign their readings, and the rest go on unsigned.
 
 ## Running it
     stet build
@@ -18,7 +19,68 @@ In another terminal, send sender 7's reading number 1 twice, and look at what wa
 
 The data folder is created if it's missing. It's the only record of which numbers were accepted, so
 don't remove it or go back to an older copy. SIGTERM or Ctrl-C stops the server cleanly. It exits
-with 2 for a bad option, 3 if the data is in use, 4 if it's damaged, and 1 for any other failure.
+with 2 for a bad option or key file, 3 if the data is in use, 4 if it's damaged, and 1 for any other
+failure.
+
+## Signing
+Make a key for sender 7, and start the server with it:
+
+    (umask 077; python3 -c 'import secrets; print(7, secrets.token_hex(32))' >> keys.txt)
+    tmp/main --listen 127.0.0.1:9000 --data data --keys keys.txt
+
+Then send a signed reading, and check the reply's signature, as a sensor has to:
+
+    python3 -c '
+    import hmac, socket, struct
+    key = bytes.fromhex(open("keys.txt").read().split()[1])
+    def signed(data): return data + hmac.digest(key, data, "sha256")
+    s = socket.socket(type=socket.SOCK_DGRAM)
+    s.sendto(signed(struct.pack(">4sQQ", b"TLM2", 7, 2) + b"21.5C"), ("127.0.0.1", 9000))
+    reply = s.recv(52)
+    print(reply[:4].decode(), hmac.compare_digest(reply, signed(reply[:20])))'   # ACK2 True
+
+The key file is read at each start, so an edit needs a restart. A line has a sender's id in decimal,
+and then one or two keys of 64 hex digits in either case, separated by spaces or tabs. Space around
+a line, CRLF, blank lines and lines that begin with `#` are allowed. Any other line, a sender that's
+listed twice or a file that can't be read stops the start, before the data folder is touched. Give
+each sensor its own key, and keep the file private and outside the data folder.
+
+Keys take about 100 bytes of memory for each sender that's listed, whether it has one or two, so
+100 MB for a million. A sender that has had a signed reading accepted takes about 20 bytes more for
+good. Both are on top of its window.
+
+**To move a sensor to signing:**
+1. Make its key, add its line, and restart the server. Its unsigned readings now go unanswered.
+2. Have the sensor sign, starting with those readings, and go on with the same counter. It has to
+   ignore any reply that isn't signed with its key, or isn't for its own id and a number it sent.
+3. Its first `ACK2` closes the id to unsigned readings for good. Until one of its signed readings is
+   accepted, removing the line undoes the move.
+
+Once every sensor signs, add `--signed-only`, which needs `--keys`.
+
+**To change its key:**
+1. Add the new key to its line, beside the old one, and restart.
+2. Have the sensor sign with the new key, and go on with the same counter.
+3. Remove the old key, and restart. If that key has leaked, do this in step 1.
+
+**To shut it out,** remove its line and restart. But if it has never had a signed reading accepted,
+that opens its id to unsigned ones. So if you aren't sure, keep the line, and replace its keys with
+a new one that you give to nobody.
+
+**What signing doesn't protect:**
+- Secrecy. Anyone on the network can read the ids, numbers and payloads.
+- Delivery. Anyone who's in the way can drop or delay a reading, or send a copy from another
+  address. A copy isn't accepted twice, but it gets a reply. Another server with the same key would
+  accept it.
+- Service. A flood can still fill the network or the CPU. Without `--signed-only`, unsigned readings
+  can also fill the backlog or the memory, and then signed ones are turned away too.
+- The past. A number that was forged before its sender had a key stays spent, so a sensor that gets
+  `OLD1` for good still needs a new id. Unsigned readings that were accepted are still passed on,
+  and the outbox doesn't say which were signed.
+- A stolen key. Until it's removed, it can forge readings and replies, and send a number so far
+  ahead that the sensor needs a new id. The server holds the same key as the sensor, so that goes
+  for the key file too.
+- Senders that have no key. See the first of the limits below.
 
 ## If the data is damaged
 The server exits with 4 and leaves its log as it is. Keep that folder unchanged, and try these on a
@@ -33,33 +95,44 @@ copy of it. The `.txt` files in its outbox can still be read.
 
 A forgotten number is accepted again if it's resent, so its reading can be passed on twice. A
 forgotten reading that hadn't reached the outbox is lost, since its sensor was told that it arrived.
+If all of a sender's signed readings are forgotten, only its line in the key file keeps unsigned
+ones out.
 **The outbox's names go back too,** as far as `000000000001.txt` for an empty folder, so a name that
 was already read comes again with other readings in it. Before you start, have the outbox's reader
 expect that, and drop repeats by their sender and number.
 
 ## Limits
-- **There's no authentication, so listen only on a network that you trust.** Any well-formed
-  datagram is believed: one forged number far ahead makes a sender's real numbers too old for good,
-  and a few seconds of made-up ids use up the room for senders for good.
+- **Without `--signed-only`, listen only on a network that you trust.** An unsigned reading is
+  believed unless its sender has a key or has signed before. One forged number far ahead makes that
+  sender's real numbers too old for good, a forged `ACK1` makes it drop a reading, and a few seconds
+  of made-up ids use up the room for senders with no key for good.
+- Once a signed reading has been accepted, a release from before signing takes the data for damaged.
+- The HMAC comes from Stet's `sha256`, which is marked as experimental, since no cryptographer has
+  read it.
 - A sensor that loses its counter needs a new id, since a sender is never forgotten and numbers
   don't wrap.
 - The data has to be on a local disk, and never on NFS, where a kill during a rename can pass a
   batch on twice.
 - The disk has to keep what it has synced. Damage normally stops the start, but some goes unnoticed,
-  and then numbers can be accepted again, and readings lost or passed on twice:
+  and then numbers can be accepted again, readings lost or passed on twice, and a sender's signing
+  forgotten:
   - After a crash, damage in the last sync's records, or a log that has lost its end, looks like a
     write that the crash tore. Those records are dropped, which is logged unless the log ends just
     between two records.
   - If both `log.0` and `log.1` are missing or empty, the server logs that and starts afresh.
-- It needs all the memory that's given below. Short memory only keeps new senders out, so known ones
-  can still take it to about 145 MB, and a restart with their readings waiting needs as much.
+- It needs all the memory that's given below, and that for keys on top. Short memory only keeps new
+  senders out, so known ones can still take it to about 145 MB, and a restart with their readings
+  waiting needs as much.
 - All senders share one backlog of 32 MiB, which is emptied once a second. So one that sends more
   than that gets the others turned away too.
 
 ## The protocol
 A reading is one datagram: the letters `TLM1`, the sender's id, the sequence number, and a payload
-of any size that fits. The id and the number are unsigned, big-endian and 8 bytes each. Any other
-datagram is ignored. A reply is the reading's first 20 bytes, with another tag:
+of any size that fits. The id and the number are unsigned, big-endian and 8 bytes each. A signed
+reading begins with `TLM2` instead, and ends with the 32-byte HMAC-SHA-256 of all that precedes it.
+It's genuine if either of its sender's keys gives that signature. Any other datagram is ignored,
+including a `TLM2` under 52 bytes. A sender has one window, whether it signs or not, and under any
+key. A reply is the reading's first 20 bytes, with another tag:
 
 | Tag | What it means |
 |-|-|
@@ -67,11 +140,22 @@ datagram is ignored. A reply is the reading's first 20 bytes, with another tag:
 | `DUP1` | That number was accepted earlier, and is on disk. This copy was dropped. |
 | `OLD1` | The number is 1024 or more below the sender's highest. This copy was dropped, and the server no longer knows whether an earlier one arrived. |
 
-A sender should resend until it gets one of those. A new reading gets no reply while the disk is
-failing, while 32 MiB of readings are waiting to be passed on, or if it's from a new sender and
-there's no room for one. There's room for a million, at about 200 bytes each, unless memory is short
-or `--max-senders` says otherwise. Passing on a full 32 MiB briefly takes about 145 MB more. While
-the disk is failing, a replay may get no reply either.
+The reply to a signed reading has `ACK2`, `DUP2` or `OLD2`, and then the HMAC-SHA-256 of those 20
+bytes, under the key that signed that copy.
+
+These are refused. They get no reply, even as replays, and change nothing. The first is logged at
+once, with its sender's id and the reason, and after that at most one a minute.
+- A `TLM2` that isn't genuine, which includes any from a sender with no key.
+- A `TLM1` from a sender that has a key.
+- A `TLM1` from a sender that has ever had a signed reading accepted.
+- Every `TLM1`, under `--signed-only`.
+
+A sender should resend until it gets a reply. A new reading gets none while the disk is failing,
+while 32 MiB of readings are waiting to be passed on, or if it's from a new sender and there's no
+room for one. There's room for a million, at about 200 bytes each, unless memory is short or
+`--max-senders` says otherwise. That number never keeps out a sender that has a key, though it
+counts toward the total once it has had a reading accepted. Passing on a full 32 MiB briefly takes
+about 145 MB more. While the disk is failing, a replay may get no reply either.
 
 ## The outbox
 Each second, new readings are passed on as a file, which is named by its batch's number in twelve
@@ -88,6 +172,16 @@ hidden files alone. Sync the folder after a removal, if that has to outlast a po
 - Accepting a number rules out only itself and those 1024 or more below it, for that sender alone.
   Nothing makes it new again, and a replay changes nothing.
 
+**Signing**
+- Given the keys that were loaded, a reading is refused exactly in the four cases above, and then it
+  changes nothing and gets no reply. Reading the key file is only tested.
+- So while a sender has a key, and once it has had a signed reading accepted, only a genuine reading
+  spends its numbers or joins the queue for the outbox under its id.
+- A signature is checked against every byte that precedes it, and the reply is signed with a key of
+  that sender's which gave it.
+- Nothing makes the server forget that a sender has signed: no later record, no checkpoint, and no
+  restart once that was synced.
+
 **Crashes**
 - Each change writes the one record that it applies, and a start applies each record that it reads
   back. A checkpoint gives the same verdicts and waiting readings as the records that it replaces.
@@ -97,9 +191,11 @@ hidden files alone. Sync the folder after a removal, if that has to outlast a po
 **Replies**
 - No reply is sent until the log says that all of it is synced. Then each verdict is sent once, with
   its own tag, sender and number, to the address that came with the reading.
-- Datagrams are parsed and replies are laid out as described above.
-- A new reading is turned away exactly when the log refuses it, or one of the limits above is
-  reached. Those never keep a replay from its verdict, though its reply waits for the sync too.
+- Datagrams are parsed and replies are laid out as described above. A reply is never longer than its
+  reading, and isn't a reading itself.
+- A new reading that isn't refused is turned away exactly when the log can't take it, or one of the
+  limits above is reached. Those never keep a replay from its verdict, though its reply waits for
+  the sync too.
 - The datagrams that are answered together have under 2 MiB of payloads, apart from the last.
 
 **The outbox**
@@ -116,22 +212,28 @@ The proofs about crashes (src/recovery.stet) take it as given that a start reads
 checkpoint, and then the records that followed it, in order and at least up to the last sync. That's
 the job of the log's library and the disk, and the limits above have the cases known to break it.
 The claims about a window and a change hold for calls that return. If one panics, the server stops.
+Those about signing say which HMAC is checked. That nobody can make one without the key is assumed.
 
 ## What's only tested
 - That the log does give back what it was given, that main puts these parts together, and so that
   the running server keeps "at most once". The real server is simulated with a kill, a power failure
   or a failing disk at each of its steps, while windows slide. It's also compared with a plain list
   through restarts and checkpoints, and is killed under load.
+- That the key file is read as described, that its keys and `--signed-only` are the ones in force,
+  and that no key reaches a message or the disk. Signed readings are in the simulations too, and in
+  the comparison with a list, where keys and options change at each start.
 - That the steps of a batch add up to each reading being passed on exactly once and in order,
   through crashes, in those same tests.
 - That batches keep coming, and that the running server's names go on through a restart.
 - That each datagram is taken from the socket whole, once, and along with its own address.
-- That checkpoints are made, that saved records keep their meaning, and that a million senders fit.
+- That checkpoints are made, that saved records keep their meaning, and that a million senders fit,
+  with two keys each.
 - That a shutdown acknowledges the readings that it has accepted.
 - That a shortage of memory is noticed. The built server is run in 16 MB until it turns new
   senders away. The figures for memory above were only measured by hand.
 - That damage stops a start with 4 and the warning, and leaves the log as it is. The log's files are
-  changed, cut, replaced and removed at random, after generated histories.
+  changed, cut, replaced and removed at random, after generated histories, and a folder is put in
+  the place of each.
 - A restart with a lower `--max-senders`, the exit codes 2 and 3, and what's logged.
 
 ## What's checked at run time
