@@ -1,7 +1,6 @@
 // The datagrams that senders and the server exchange. Each begins with the same header: a tag of
 // four letters, and then the sender's id and the sequence number, as big-endian 64-bit numbers. One
 // whose tag ends in 2 ends with a signature of all that precedes it.
-import arrays
 import ./signing_key { Key }
 
 const unsigned_tag = "TLM1"
@@ -43,10 +42,9 @@ pub fn parse(datagram: [u8]) -> Message? {
 
   if datagram.size < signature_size or not datagram.starts_with(signed_tag) { return none }
   end = datagram.size - signature_size
-  Message {
-    reading: try parse_reading(datagram[..end]),
-    signature: try arrays.from_list<signature_size, u8>(datagram[end..]),
-  }
+  var trailer = [u8(0); signature_size]
+  trailer.copy_from(datagram[end..])
+  Message { reading: try parse_reading(datagram[..end]), signature: trailer }
 }
 
 fn parse_reading(bytes: [u8]) -> Reading? {

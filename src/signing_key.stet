@@ -1,5 +1,4 @@
 // A key for HMAC-SHA-256. Only this module can read its bytes, so no other can log or save them.
-import arrays
 import codec
 import sha256
 
@@ -11,7 +10,11 @@ pub type Key { bytes: [u8; key_size] }
 pub fn Key.from_hex(hex: [u8]) -> Key? {
   claim (result is not none) == (hex.size == 64 and codec.is_hex(hex))
 
-  Key { bytes: try arrays.from_list<key_size, u8>(try codec.from_hex(hex)) }
+  decoded = try codec.from_hex(hex)
+  if decoded.size != key_size { return none }
+  var bytes = [u8(0); key_size]
+  bytes.copy_from(decoded)
+  Key { bytes }
 }
 
 pub spec fn Key.signature_of(self, signed: [u8]) -> [u8] { sha256.hmac_of(@bytes, signed) }
