@@ -5,8 +5,8 @@ import server/scenarios {
   Checkpoint, checkpoint, count_writes_containing, kill, send_sigterm, set_disk_fault, wait,
 }
 import ./helpers {
-  exchange, is_in_log, key_a, key_b, send, send_signed, signed_reading, start_with, take_outbox,
-  write_log,
+  exchange, flags, is_in_log, key_a, key_b, send, send_signed, signed_reading, start_with,
+  take_outbox, write_log,
 }
 import ./main
 
@@ -143,7 +143,10 @@ test "a signed reply isn't a reading, even with a reading's tag" {
 }
 
 test "of copies that arrive together, one genuine one is accepted" {
-  with_keys("7 {key_a} {key_b}", () => {
+  // With `autostart: false`, a simulation may pause the server for longer than a sensor waits.
+  keys = "7 {key_a} {key_b}"
+  settings = flags + ["--keys", "keys.txt"]
+  scenarios.run(main.main, settings: settings, files: [("keys.txt", keys)], () => {
     (unsigned, tags) = simulate(
       only: [],
       () => tasks.all(
