@@ -29,6 +29,23 @@ pub spec fn shows_arrival(record: Record, sender: u64, number: u64) -> Bool {
   }
 }
 
+// The highest number that the sender has had accepted, or none if it has had none.
+pub spec fn highest(log: [Record], sender: u64) -> u64? {
+  record = log.last() else return none
+  earlier = highest(log[..log.size - 1], sender)
+  number = highest_in(record, sender) else return earlier
+  if earlier is some(other) and other > number { other } else { number }
+}
+
+pub spec fn highest_in(record: Record, sender: u64) -> u64? {
+  if sender_of(record) != sender { return none }
+  match record {
+    :accepted(reading) | :accepted_signed(reading) => reading.number
+    :window(_, saved) | :signed_window(_, saved) => saved.highest
+    :drafted(_) | :waiting(_) | :batch_count(_) => none
+  }
+}
+
 pub spec fn knows(log: [Record], sender: u64) -> Bool {
   any record in log { sender_of(record) == sender }
 }
@@ -101,10 +118,11 @@ pub spec fn is_valid(log: [Record]) -> Bool {
   every at in 0..log.size { can_follow(log[..at], log[at]) }
 }
 
-// Whether a restart from either log has the same senders, verdicts, backlog and count of batches,
-// and knows the same senders to have signed.
+// Whether a restart from either log has the same senders, verdicts, highest numbers, backlog and
+// count of batches, and knows the same senders to have signed.
 pub spec fn are_equivalent(a: [Record], b: [Record]) -> Bool {
   (every sender: u64, number: u64 { verdict(a, sender, number) == verdict(b, sender, number) })
+    and (every sender: u64 { highest(a, sender) == highest(b, sender) })
     and (every sender: u64 { knows(a, sender) == knows(b, sender) })
     and (every sender: u64 { has_signed(a, sender) == has_signed(b, sender) })
     and backlog(a) == backlog(b)

@@ -43,8 +43,11 @@ pub NoRoom is Shown {
   fn text(self) -> LogLine { "{@explanation}" }
 }
 
-// `key` is the one that signed the reading, if it was signed.
-pub data Answer { verdict: Verdict, key: Key? }
+pub data Answer {
+  verdict: Verdict,
+  key: Key?,      // the one that signed the reading, if it was signed
+  highest: u64?,  // the sender's highest number, if the reading was dropped
+}
 
 pub data Batch { number: Size, readings: List<Reading> }
 
@@ -176,7 +179,23 @@ pub fn LoggedState.offer(edit self, message: Message) -> Answer
         + [if message.signature is none { :accepted(reading) } else { :accepted_signed(reading) }]
   }
 
-  // It joins the backlog once, with its payload.
+  // Just a reading that's dropped is given a highest, which is its own sender's in the log.
+  claim if succeeds {
+    if result.highest is some(highest) {
+      result.verdict is not :accepted and history.highest(old @state.log, reading.sender) == highest
+    } else {
+      result.verdict is :accepted
+    }
+  }
+
+  // A sensor that goes on from there has none of its new numbers taken for a replay.
+  claim if succeeds and result.highest is some(highest) {
+    every number: u64 {
+      if number > highest { not @state.is_spent(reading.sender, number) }
+    }
+  }
+
+  // An accepted reading joins the backlog once, with its payload.
   claim if succeeds and result.verdict is :accepted {
     @state.backlog == old @state.backlog + [reading]
   }
@@ -215,14 +234,13 @@ pub fn LoggedState.offer(edit self, message: Message) -> Answer
   sender = message.reading.sender
   key = @policy.admit(message, @state.has_signed(sender))
   verdict = @state.judge(message.reading)
-  if verdict is :accepted {
-    @check_room_for(sender)
-    @commit(
-      if key is none { :accepted(message.reading) } else { :accepted_signed(message.reading) }
-    )
+  if verdict is not :accepted {
+    return Answer { verdict, key, highest: @state.highest(sender) }
   }
 
-  Answer { verdict, key }
+  @check_room_for(sender)
+  @commit(if key is none { :accepted(message.reading) } else { :accepted_signed(message.reading) })
+  Answer { verdict, key, highest: none }
 }
 
 // The limits that README.md and NOTES.md give.

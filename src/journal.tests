@@ -28,6 +28,7 @@ test "records that are already on disk still mean what they did" {
 
   expect recovered.backlog == [Reading { sender: 8, number: 1, payload: "yo" }]
   expect recovered.batch_count == 2
+  expect recovered.highest(7) == 2000 and recovered.highest(8) == 1 and recovered.highest(9) is none
   expect not recovered.has_signed(7) and not recovered.has_signed(8)
 }
 
@@ -44,6 +45,7 @@ test "so do the records of senders that have signed" {
   }
 
   expect recovered.has_signed(7) and recovered.has_signed(9)
+  expect recovered.highest(7) == 2000 and recovered.highest(9) == 1
   expect recovered.judge(Reading { sender: 7, number: 2000, payload: [] }) == :duplicate
   expect recovered.backlog == [Reading { sender: 9, number: 1, payload: "yo" }]
 }

@@ -17,7 +17,8 @@ pub proof fn snapshot_stands_for_log(state: State) {
 // **At most once across a crash.** `synced` is the state at some sync, and `unsynced` is whatever
 // part of the later records reached the disk. `saved` is the state at the last checkpoint, if there
 // was one. The restart has spent every number that `synced` had, so this holds through any number
-// of crashes. It also has just the readings waiting that the records left, in their order.
+// of crashes. It also has just the readings waiting that the records left, in their order, and just
+// the highest numbers that they give.
 pub proof fn nothing_synced_is_forgotten(
   synced: State,
   unsynced: [Record],

@@ -30,6 +30,7 @@ pub type State {
   claim every sender: u64, number: u64 {
     @verdict(sender, number) == history.verdict(@log, sender, number)
   }
+  claim every sender: u64 { @highest(sender) == history.highest(@log, sender) }
   claim every sender: u64 { @windows.has(sender) == history.knows(@log, sender) }
   claim every sender: u64 { @has_signed(sender) == history.has_signed(@log, sender) }
   claim @windows.size == history.sender_count(@log)
@@ -64,6 +65,9 @@ pub fn State.sender_count(self) -> Size { @windows.size }
 pub fn State.knows(self, sender: u64) -> Bool { @windows.has(sender) }
 
 pub fn State.has_signed(self, sender: u64) -> Bool { @signers.has(sender) }
+
+// The highest number that the sender has had accepted, or none if it has had none.
+pub fn State.highest(self, sender: u64) -> u64? { @windows.get(sender)?.highest }
 
 pub spec fn State.is_spent(self, sender: u64, number: u64) -> Bool {
   @windows.get(sender) is some(found) and found.is_spent(number)

@@ -30,6 +30,12 @@ test "a snapshot's bytes rebuild the state" (arrivals: List<Arrival>, drafted: S
   expect backlog == state.backlog and backlog_bytes == state.backlog_bytes
 }
 
+test "each sender's highest is its own, and a late reading doesn't lower it" {
+  state = state_after([(0, 0, false), (1, 3, false), (1, 2, true), (2, 1, true), (2, 7, true)])
+  expect state.highest(0) == 0 and state.highest(1) == 900 and state.highest(2) == 2100
+  expect state.highest(3) is none
+}
+
 test "a log can't accept a number twice, replace a window or draft what it lacks" {
   var state = state_after([(1, 0, false)])
   expect not state.apply(:accepted(Reading { sender: 1, number: 0, payload: [] }))
