@@ -67,6 +67,29 @@ pub fn send_signed(
   tag
 }
 
+// A reply's tag, or "" if there was none, and the highest number if it gave one.
+pub type Told = (Text, u64?)
+
+// Like `send`, or `send_signed` if there's a key, but the reply may give a highest.
+pub fn ask(key: Str?, sender: u64, number: u64, payload: [u8], link: Str = "radio") -> Told {
+  reading = if key is some(hex) {
+    signed_reading(hex, sender, number, payload)
+  } else {
+    concat([header("TLM1", sender, number), payload])
+  }
+
+  reply = exchange(link, reading)
+  if reply.is_empty() { return ("", none) }
+  expect reply.size <= reading.size
+
+  tag = reply.first_items(4).utf8_lossy()
+  highest = if reply.size is 28 | 60 { reply.be64(20) } else { none }
+  var expected = header(tag, sender, number)
+  if highest is some(told) { expected.put_be64(told) }
+  expect reply == if key is some(hex) { sign(hex, expected) } else { expected }
+  (tag, highest)
+}
+
 // Starts or restarts the server with just these options, and a key file unless `keys` is none.
 pub fn start_with(keys: Str?, options: [Str] = []) {
   var arguments = flags + options

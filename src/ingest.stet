@@ -26,13 +26,14 @@ fn Throttle.warn(edit self, warning: LogLine) {
   @next_warning = Clock.monotonic() + warning_interval
 }
 
-// Serves until it's canceled.
-pub fn serve(socket: net.Socket) {
+// Serves until it's canceled. With `tells_highest`, the reply to a reading that's dropped may give
+// its sender's highest number.
+pub fn serve(socket: net.Socket, tells_highest: Bool) {
   // Anyone can cause a refusal, so those mustn't use up the other warning's turn.
   var problems = Throttle.new(), refusals = Throttle.new()
   while receive_burst(socket) is some(arrivals) {
     // A shutdown lets the burst finish, so that what was accepted is acknowledged.
-    outcome = as_cleanup(() => answer(socket, arrivals, edit refusals))
+    outcome = as_cleanup(() => answer(socket, arrivals, tells_highest, edit refusals))
     if outcome is some(problem) { problems.warn("turning readings away: {problem}") }
   }
 }
@@ -73,7 +74,12 @@ fn add_if_reading(edit arrivals: List<Arrival>, peer: net.Peer, datagram: [u8]) 
 // A sender that gets no reply sends again, so silence is the answer when there's no room or the
 // disk fails. Returns the reason if any reading was turned away. A refusal is logged here, so that
 // it doesn't wait for the disk.
-fn answer(socket: net.Socket, arrivals: [Arrival], edit refusals: Throttle) -> LogLine? {
+fn answer(
+  socket: net.Socket,
+  arrivals: [Arrival],
+  tells_highest: Bool,
+  edit refusals: Throttle,
+) -> LogLine? {
   // **On disk first.** Every verdict is reached, then all that's in the log is synced, and only
   // then is anyone told. That includes a duplicate, whose first copy may not have been synced yet.
   claim before Journal.offer { not wal.last_seq called }
@@ -86,20 +92,21 @@ fn answer(socket: net.Socket, arrivals: [Arrival], edit refusals: Throttle) -> L
 
   // Each verdict goes once to the address that its reading came from, and nothing else is sent.
   claim before Udp.reply(_, peer, datagram) {
-    replies_owed(arrivals, Journal.offer.calls).get(Udp.reply.calls.size) == (peer, datagram)
+    replies_owed(arrivals, Journal.offer.calls, tells_highest).get(Udp.reply.calls.size)
+      == (peer, datagram)
   }
 
   // Only a failed sync leaves a verdict unsent.
   claim wal.wait_synced called
   claim if wal.wait_synced returned true {
-    Udp.reply.calls.size == replies_owed(arrivals, Journal.offer.calls).size
+    Udp.reply.calls.size == replies_owed(arrivals, Journal.offer.calls, tells_highest).size
   }
 
   var replies = List<Reply>(), problem: LogLine? = none
   for at, arrival in arrivals {
     invariant Journal.offer.calls.size == at
     invariant replies.map(reply => (reply.peer, reply.datagram[..]))
-      == replies_owed(arrivals, Journal.offer.calls)
+      == replies_owed(arrivals, Journal.offer.calls, tells_highest)
 
     reading = arrival.message.reading
     told = Journal.offer(arrival.message) catch e {
@@ -113,7 +120,8 @@ fn answer(socket: net.Socket, arrivals: [Arrival], edit refusals: Throttle) -> L
       continue
     }
 
-    datagram = protocol.reply(reading, told.verdict, told.key)
+    highest = if tells_highest { told.highest } else { none }
+    datagram = protocol.reply(reading, told.verdict, told.key, highest)
     replies.push(Reply { peer: arrival.peer, datagram })
   }
 
@@ -123,10 +131,16 @@ fn answer(socket: net.Socket, arrivals: [Arrival], edit refusals: Throttle) -> L
 }
 
 // The addresses and datagrams for those of the offers that got a verdict.
-spec fn replies_owed(arrivals: [Arrival], offers: [CallOf<Journal.offer>]) -> [(net.Peer, [u8])] {
+spec fn replies_owed(
+  arrivals: [Arrival],
+  offers: [CallOf<Journal.offer>],
+  tells_highest: Bool,
+) -> [(net.Peer, [u8])] {
   offer = offers.last() else return []
-  earlier = replies_owed(arrivals, offers[..offers.size - 1])
+  earlier = replies_owed(arrivals, offers[..offers.size - 1], tells_highest)
   arrival = arrivals.get(offers.size - 1) else return earlier
   told = offer.result else return earlier
-  earlier + [(arrival.peer, protocol.reply_bytes(arrival.message.reading, told.verdict, told.key))]
+  highest = if tells_highest { told.highest } else { none }
+  datagram = protocol.reply_bytes(arrival.message.reading, told.verdict, told.key, highest)
+  earlier + [(arrival.peer, datagram)]
 }

@@ -1,4 +1,5 @@
 // replay-guard --listen HOST:PORT --data FOLDER [--max-senders N] [--keys FILE [--signed-only]]
+//   [--tell-highest]
 //
 // Takes in telemetry over UDP. README.md describes the protocol.
 import cli
@@ -41,9 +42,10 @@ data Options is cli.Cli {
   max_senders: Size = 1_000_000,  // with this many senders, a new one needs a key
   keys: cli.File?,                // the file of senders' keys
   signed_only: Bool,              // refuse every unsigned reading
+  tell_highest: Bool,             // give the sender's highest number in a DUP or OLD reply
 } where not signed_only or keys is not none, "--signed-only needs --keys"
 
-fn serve(address: net.Address, outbox_folder: Path) {
+fn serve(address: net.Address, outbox_folder: Path, tells_highest: Bool) {
   // The restart after a crash needs a checkpoint, or repeated crashes would keep growing the log.
   _ = tasks.within(10s, () => {
     while wal.is_checkpoint_due() and tasks.sleep(10ms) is :woke {}
@@ -53,7 +55,7 @@ fn serve(address: net.Address, outbox_folder: Path) {
   socket = net.listen_udp(address.host, address.port)
   Console.line("listening on {address}")
   tasks.cancel_when(
-    () => ingest.serve(socket),
+    () => ingest.serve(socket, tells_highest),
     () => {
       tasks.cancel_when(() => outbox.run(outbox_folder), () => { _ = Signal.wait_for_term() })
     },
@@ -73,7 +75,10 @@ fn main() {
   (log, recovered) = journal.open(data, options.max_senders, policy)
   with wal.Wal = take log {
     with Journal = take recovered {
-      tasks.cancel_when(() => serve(options.listen, "{data}/outbox"), journal.run_writer)
+      tasks.cancel_when(
+        () => serve(options.listen, "{data}/outbox", options.tell_highest),
+        journal.run_writer,
+      )
     }
   }
 }

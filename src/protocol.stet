@@ -6,6 +6,7 @@ import ./signing_key { Key }
 const unsigned_tag = "TLM1"
 const signed_tag = "TLM2"
 const header_size = 20
+const highest_size = 8
 const signature_size = 32
 
 // No UDP datagram is larger.
@@ -59,13 +60,15 @@ pub fn signed_part(reading: Reading) -> List<u8> {
   header_for(signed_tag, reading) + reading.payload
 }
 
-// `key` is the one that signed the reading, if it was signed.
-pub fn reply(reading: Reading, verdict: Verdict, key: Key?) -> List<u8> {
-  claim result == reply_bytes(reading, verdict, key)
+// `key` is the one that signed the reading, if it was signed. `highest` is its sender's, if that's
+// to be told. It's left out if it would make the reply longer than the reading.
+pub fn reply(reading: Reading, verdict: Verdict, key: Key?, highest: u64?) -> List<u8> {
+  claim result == reply_bytes(reading, verdict, key, highest)
 
-  signer = key else return header_for(verdict.unsigned_tag, reading)
-  var datagram = header_for(verdict.signed_tag, reading)
-  datagram.extend(signer.sign(datagram))
+  tag = if key is none { verdict.unsigned_tag } else { verdict.signed_tag }
+  var datagram = header_for(tag, reading)
+  if highest is some(number) and reading.payload.size >= highest_size { datagram.put_be64(number) }
+  if key is some(signer) { datagram.extend(signer.sign(datagram)) }
   datagram
 }
 
@@ -92,15 +95,21 @@ pub spec fn Message.is_signed_with(self, key: Key) -> Bool {
     and signature == key.signature_of(header_bytes("TLM2", @reading) + @reading.payload)
 }
 
-pub spec fn reply_bytes(reading: Reading, verdict: Verdict, key: Key?) -> [u8] {
+pub spec fn reply_bytes(reading: Reading, verdict: Verdict, key: Key?, highest: u64?) -> [u8] {
   word = match verdict {
     :accepted => "ACK"
     :duplicate => "DUP"
     :too_old => "OLD"
   }
 
-  signer = key else return header_bytes(word.bytes + ['1'], reading)
-  signed = header_bytes(word.bytes + ['2'], reading)
+  told: [u8] = if highest is some(number) and reading.payload.size >= 8 {
+    big_endian_bytes(number, 8)
+  } else {
+    []
+  }
+
+  signer = key else return header_bytes(word.bytes + ['1'], reading) + told
+  signed = header_bytes(word.bytes + ['2'], reading) + told
   signed + signer.signature_of(signed)
 }
 
@@ -119,9 +128,9 @@ pub proof fn signature_covers_datagram(datagram: List<u8>, key: Key) {
 
 // A reply is never longer than its reading, and isn't a reading itself. So a forged address can't
 // amplify a flood, or set two servers answering each other.
-pub proof fn reply_is_harmless(datagram: List<u8>, verdict: Verdict, key: Key?) {
+pub proof fn reply_is_harmless(datagram: List<u8>, verdict: Verdict, key: Key?, highest: u64?) {
   claim if parse(datagram) is some(message) and (key is none) == (message.signature is none) {
-    reply_bytes(message.reading, verdict, key).size <= datagram.size
-      and not is_reading(reply_bytes(message.reading, verdict, key))
+    reply_bytes(message.reading, verdict, key, highest).size <= datagram.size
+      and not is_reading(reply_bytes(message.reading, verdict, key, highest))
   }
 }

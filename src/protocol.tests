@@ -24,9 +24,9 @@ test "a signed reading under 52 bytes isn't one" {
 
 test "a reply has its reading's sender and number" {
   reading = Reading { sender: 0x41, number: 0x4243, payload: [1, 2, 3] }
-  expect reply(reading, :accepted, none) == "ACK1\0\0\0\0\0\0\0A\0\0\0\0\0\0BC"
+  expect reply(reading, :accepted, none, none) == "ACK1\0\0\0\0\0\0\0A\0\0\0\0\0\0BC"
 }
 
-test "a reply is never a reading" (reading: Reading, verdict: Verdict) {
-  expect parse(reply(reading, verdict, none)) is none
+test "a reply is never a reading" (reading: Reading, verdict: Verdict, highest: u64?) {
+  expect parse(reply(reading, verdict, none, highest)) is none
 }

@@ -1,0 +1,124 @@
+// --tell-highest, through the real main. "Case" numbers are those of the ticket that added it.
+import codec
+import server/scenarios { kill, power_loss, set_disk_fault, wait }
+import ./helpers { Told, ask, exchange, key_a, key_b, signed_reading, start_with, take_outbox }
+import ./main
+
+with scenarios
+
+const payload = "21.5C 40%RH"
+const top = u64.max_value()
+
+fn start_telling(keys: Str?) { start_with(keys, ["--tell-highest"]) }
+
+fn with_telling_server(keys: Str?, scene: fn()) {
+  scenarios.run(main.main, autostart: false, () => {
+    start_telling(keys)
+    scene()
+  })
+}
+
+fn unsigned(sender: u64, number: u64) -> Told { ask(none, sender, number, payload) }
+
+fn signed(key: Str, sender: u64, number: u64) -> Told { ask(key, sender, number, payload) }
+
+// Case 1.
+fn tell_a_duplicate() {
+  for number in [u64(0), 1, 600] { expect unsigned(7, number) == ("ACK1", none) }
+  reply = exchange("radio", concat(["TLM1", u64(7).be_bytes(), u64(1).be_bytes(), payload]))
+  expect codec.hex(reply)
+    == "44555031" + "0000000000000007" + "0000000000000001" + "0000000000000258"
+  expect unsigned(7, 600) == ("DUP1", 600)
+}
+
+// Case 2.
+fn tell_as_the_window_slides() {
+  expect unsigned(7, 2000) == ("ACK1", none)
+  expect unsigned(7, 976) == ("OLD1", 2000)
+  expect unsigned(7, 977) == ("ACK1", none)
+  expect unsigned(7, 977) == ("DUP1", 2000)
+  expect unsigned(7, 2001) == ("ACK1", none)
+  wait(2s)
+  expect take_outbox()
+    == [0, 1, 600, 2000, 977, 2001].map(number => "7 {number} {codec.hex(payload)}")
+}
+
+// Case 3.
+fn tell_a_signer() {
+  expect signed(key_a, 9, 5000) == ("ACK2", none)
+  expect signed(key_a, 9, 0) == ("OLD2", 5000)
+  expect codec.hex(exchange("radio", signed_reading(key_a, 9, 0, payload))[28..])
+    == "fd52c4c62d1f3e26b0091e4b775d1eebf7a9bd5446c57fbc8069c100eef16746"
+  expect signed(key_a, 9, 5000) == ("DUP2", 5000)
+  expect unsigned(9, 0) == ("", none) and signed(key_b, 9, 0) == ("", none)
+}
+
+// Case 4.
+fn tell_the_extremes() {
+  expect unsigned(8, top) == ("ACK1", none)
+  expect unsigned(8, 0) == ("OLD1", top)
+  expect unsigned(10, 0) == ("ACK1", none)
+  expect unsigned(10, 0) == ("DUP1", 0)
+}
+
+// Case 5.
+fn tell_after_a_kill() {
+  kill()
+  start_telling("9 {key_a} {key_b}")
+  expect unsigned(7, 0) == ("OLD1", 2001)
+  expect signed(key_b, 9, 0) == ("OLD2", 5000)
+  expect signed(key_b, 9, 5001) == ("ACK2", none)
+}
+
+// Case 6.
+fn stop_telling() {
+  start_with("9 {key_a}")
+  expect unsigned(7, 0) == ("OLD1", none)
+  expect signed(key_a, 9, 5001) == ("DUP2", none)
+}
+
+test "a dropped reading is told its sender's highest, for as long as the option is given" {
+  with_telling_server("9 {key_a}", () => {
+    tell_a_duplicate()
+    tell_as_the_window_slides()
+    tell_a_signer()
+    tell_the_extremes()
+    tell_after_a_kill()
+    stop_telling()
+  })
+}
+
+test "a reading that's too short for the highest is answered without it" {
+  (key, sender, digit): (Str?, u64, Str) = each((none, 7, "1"), (key_a, 9, "2"))
+  with_telling_server("9 {key_a}", () => {
+    expect ask(key, sender, 2000, payload) == ("ACK{digit}", none)
+    for size in 0..=9 {
+      highest: u64? = if size < 8 { none } else { 2000 }
+      expect ask(key, sender, 2000, payload[..size]) == ("DUP{digit}", highest)
+      expect ask(key, sender, 0, payload[..size]) == ("OLD{digit}", highest)
+    }
+  })
+}
+
+test "a sensor with short readings finds its place by padding the one that was dropped" {
+  with_telling_server(none, () => {
+    expect ask(none, 7, 0, "a") == ("ACK1", none) and ask(none, 7, 600, "b") == ("ACK1", none)
+    expect ask(none, 7, 0, "c") == ("DUP1", none)
+    expect ask(none, 7, 0, "c       ") == ("DUP1", 600)
+    expect ask(none, 7, 601, "c") == ("ACK1", none)
+    wait(2s)
+    expect take_outbox() == ["7 0 61", "7 600 62", "7 601 63"]
+  })
+}
+
+test "a highest isn't told before it's synced" {
+  with_telling_server(none, () => {
+    expect unsigned(7, 1) == ("ACK1", none)
+    set_disk_fault(:slow(5s))
+    expect unsigned(7, 600) == ("", none) and unsigned(7, 1) == ("", none)
+    power_loss()
+    set_disk_fault(:ok)
+    start_telling(none)
+    expect unsigned(7, 1) == ("DUP1", 1)
+  })
+}
