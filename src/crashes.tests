@@ -3,7 +3,8 @@
 import tasks
 import server/scenarios { kill, power_loss, remove_file, send_sigterm, start, wait, write_file }
 import ./helpers {
-  Id, batch_path, expected_tag, flags, key_a, key_b, send, send_signed, start_with, take_outbox,
+  Id, ask, batch_path, expected_highest, expected_tag, flags, key_a, key_b, send, send_signed,
+  start_with, take_outbox,
 }
 import ./main
 
@@ -243,5 +244,39 @@ test "whatever fails, a sender is shut out just if a signed reading of its was a
     was_accepted = Witness.passed_on() == [(signer, 1)]
     expect was_accepted or Witness.confirmed().is_empty()
     expect try_forging() == if was_accepted { "" } else { "ACK1" }
+  })
+}
+
+// Replays a number that has been accepted, and returns the highest that its reply gave.
+fn try_asking(id: Id) -> u64? {
+  known = expected_highest(Witness.confirmed(), id.0) else panic("the number was confirmed")
+  key: Str? = if id.0 == signer { key_b } else { none }
+  (tag, highest) = ask(key, id.0, id.1, "21.5C 40%RH", "radio {Random.below(1 << 60)}")
+  expect tag == "" or (highest is some(number) and number >= known)
+  highest
+}
+
+test "whatever fails, a highest that was told stays accepted, and a restart's is exact" {
+  (sender, has_checkpoint) = each((u64(7), false), (signer, true))
+  first: Id = (sender, 1)
+  with_watched_server(() => {
+    start_with(signer_line, ["--tell-highest"])
+    _ = try_sending(first)
+    told = simulate(() => {
+      (_, during) = tasks.all(
+        () => tasks.map([(sender, u64(2000)), (8, 5000), (sender, 1999)], try_sending),
+        () => try_asking(first),
+      )
+
+      if has_checkpoint { wait(61m, jumps: 3) }
+      [during, try_asking(first)]
+    })
+
+    power_loss()
+    start([])
+    empty_outbox()
+    accepted = Witness.passed_on()
+    expect told.filter_map(highest => highest).all(number => accepted.has((sender, number)))
+    expect try_asking(first) == expected_highest(accepted, sender)
   })
 }

@@ -26,6 +26,11 @@ pub fn expected_tag(accepted: [Id], id: Id) -> Text {
   if accepted.has(id) { "DUP1" } else { "ACK1" }
 }
 
+// The highest of a sender's numbers in such a list.
+pub fn expected_highest(accepted: [Id], sender: u64) -> u64? {
+  accepted.filter(id => id.0 == sender).map(id => id.1).max()
+}
+
 fn header(tag: Str, sender: u64, number: u64) -> List<u8> {
   concat([tag, sender.be_bytes(), number.be_bytes()])
 }

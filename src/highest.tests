@@ -1,5 +1,6 @@
 // --tell-highest, through the real main. "Case" numbers are those of the ticket that added it.
 import codec
+import tasks
 import server/scenarios { kill, power_loss, set_disk_fault, wait }
 import ./helpers { Told, ask, exchange, key_a, key_b, signed_reading, start_with, take_outbox }
 import ./main
@@ -120,5 +121,22 @@ test "a highest isn't told before it's synced" {
     set_disk_fault(:ok)
     start_telling(none)
     expect unsigned(7, 1) == ("DUP1", 1)
+  })
+}
+
+test "copies that share a sync are each told the highest as it was when they were judged" {
+  with_telling_server(none, () => {
+    expect unsigned(7, 1) == ("ACK1", none)
+
+    // The rest arrive during the first one's sync, and are then taken as one burst.
+    set_disk_fault(:slow(150ms))
+    ids: List<(u64, u64)> = [(8, 9000), (7, 1), (7, 600), (7, 1), (8, 0), (7, 2000), (7, 1)]
+    told = tasks.map_index(ids.size, at => {
+      wait(10ms * at)
+      ask(none, ids[at].0, ids[at].1, payload, link: "radio {at}")
+    })
+
+    expect told.map(each => each.0) == ["ACK1", "DUP1", "ACK1", "DUP1", "OLD1", "ACK1", "OLD1"]
+    expect told.map(each => each.1) == [none, 1, none, 600, 9000, none, 2000]
   })
 }

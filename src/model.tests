@@ -1,7 +1,8 @@
 // Runs generated steps on the real server, and on a plain list of all that was accepted.
+import codec
 import server/scenarios { kill, power_loss, send_sigterm, start, wait }
 import ./helpers {
-  Id, expected_tag, flags, key_a, key_b, send, send_signed, start_with, take_outbox,
+  Id, Told, ask, expected_highest, expected_tag, flags, key_a, key_b, send, start_with, take_outbox,
 }
 import ./main
 
@@ -58,16 +59,22 @@ test "the replies and the outbox agree with a plain list" (rounds: Rounds, is_ne
   })
 }
 
-// ## With keys, which change at each start
+// ## With keys and options, which change at each start
 
 type KeyName = a | b
 type KeyNames = List<KeyName> where it.size <= 2
 type MaxSenders = Size where it <= 2
 
 // `keys` has each sender's, and is none for a start without --keys.
-data Options { keys: [KeyNames; 2]?, is_signed_only: Bool, max_senders: MaxSenders }
+data Options {
+  keys: [KeyNames; 2]?,
+  is_signed_only: Bool,
+  max_senders: MaxSenders,
+  tells_highest: Bool,
+}
 
-type SignedArrivals = List<(Sender, HalfWindows, Offset, KeyName?)> where it.size <= 8
+// The Bool says whether the payload has 8 bytes, or just 7.
+type SignedArrivals = List<(Sender, HalfWindows, Offset, KeyName?, Bool)> where it.size <= 8
 type Runs = List<(Options, SignedArrivals, Bool, Event)> where it.size <= 5
 
 fn hex_of(name: KeyName) -> Text {
@@ -76,19 +83,21 @@ fn hex_of(name: KeyName) -> Text {
 
 fn start_with_options(options: Options) {
   limit = "--max-senders={options.max_senders}"
-  keys = options.keys else return start_with(none, [limit])
+  var arguments: List<Str> = [limit]
+  if options.tells_highest { arguments.push("--tell-highest") }
+  keys = options.keys else return start_with(none, arguments)
   var lines = ""
   for sender, names in keys {
     if not names.is_empty() { lines.add("{sender} {names.map(hex_of).join(" ")}\n") }
   }
 
-  start_with(lines, if options.is_signed_only { [limit, "--signed-only"] } else { [limit] })
+  if options.is_signed_only { arguments.push("--signed-only") }
+  start_with(lines, arguments)
 }
 
-type Model { accepted: List<Id> = [], signers: Set<u64> = Set() }
+type Model { accepted: List<Id> = [], signers: Set<u64> = Set(), lines: List<Text> = [] }
 
-// Returns the reply's tag, or "" if there's none.
-fn Model.receive(edit self, options: Options, id: Id, signed_with: KeyName?) -> Text {
+fn Model.receive(edit self, options: Options, id: Id, signed_with: KeyName?, payload: Str) -> Told {
   keys: List<KeyName> = if options.keys is some(all) { all[Int(id.0)] } else { [] }
   is_refused = if signed_with is some(key) {
     not keys.has(key)
@@ -100,29 +109,32 @@ fn Model.receive(edit self, options: Options, id: Id, signed_with: KeyName?) -> 
 
   senders = Set.of(@accepted.map(((sender, _)) => sender))
   has_room = senders.has(id.0) or not keys.is_empty() or senders.size < options.max_senders
-  if is_refused or not has_room { return "" }
+  if is_refused or not has_room { return ("", none) }
 
   tag = expected_tag(@accepted, id)
-  if tag == "ACK1" { @accepted.push(id) }
-  if signed_with is none { return tag }
-  if tag == "ACK1" { @signers.add(id.0) }
-  tag.replace("1", "2")
+  if tag == "ACK1" {
+    @accepted.push(id)
+    @lines.push("{id.0} {id.1} {codec.hex(payload)}")
+    if signed_with is not none { @signers.add(id.0) }
+  }
+
+  is_told = options.tells_highest and tag != "ACK1" and payload.size >= 8
+  highest = if is_told { expected_highest(@accepted, id.0) } else { none }
+  (if signed_with is none { tag } else { tag.replace("1", "2") }, highest)
 }
 
-test "they agree too as senders gain, change and lose keys" (runs: Runs) {
+test "they agree too as senders gain, change and lose keys, and are told their highest" (
+  runs: Runs,
+) {
   scenarios.run(main.main, settings: flags, () => {
     var model = Model {}, lines = List<Text>()
     for (options, arrivals, has_checkpoint, event) in runs {
       start_with_options(options)
-      for (sender, half_windows, offset, signed_with) in arrivals {
+      for (sender, half_windows, offset, signed_with, is_long) in arrivals {
         number = half_windows * 512 + offset
-        tag = if signed_with is some(name) {
-          send_signed(hex_of(name), sender, number, "a")
-        } else {
-          send(sender, number, "a")
-        }
-
-        expect tag == model.receive(options, (sender, number), signed_with)
+        payload = if is_long { "21.5C 40" } else { "21.5C 4" }
+        expect ask(signed_with.map(hex_of), sender, number, payload)
+          == model.receive(options, (sender, number), signed_with, payload)
       }
 
       if has_checkpoint { cause(:checkpoint) }
@@ -132,6 +144,6 @@ test "they agree too as senders gain, change and lose keys" (runs: Runs) {
 
     start_with(none)
     wait(1500ms)
-    expect lines + take_outbox() == model.accepted.map(((sender, number)) => "{sender} {number} 61")
+    expect lines + take_outbox() == model.lines
   })
 }
