@@ -31,6 +31,14 @@ pub spec fn shows_arrival(record: Record, sender: u64, number: u64) -> Bool {
 
 // The highest number that the sender has had accepted, or none if it has had none.
 pub spec fn highest(log: [Record], sender: u64) -> u64? {
+  claim if result is some(top) {
+    any record in log { highest_in(record, sender) == top }
+  }
+
+  claim every record in log {
+    if highest_in(record, sender) is some(number) { result is some(top) and number <= top }
+  }
+
   record = log.last() else return none
   earlier = highest(log[..log.size - 1], sender)
   number = highest_in(record, sender) else return earlier

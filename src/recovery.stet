@@ -12,6 +12,16 @@ pub proof fn snapshot_stands_for_log(state: State) {
   prove every size in 0..records.size {
     history.backlog(records[..size]) == state.backlog[..max(size - window_count, 0)]
   }
+
+  prove every sender: u64 { history.highest(records, sender) == state.highest(sender) } by {
+    prove every record in records {
+      if history.highest_in(record, sender) is some(number) { state.highest(sender) == number }
+    }
+
+    prove if state.knows(sender) {
+      any record in records { history.highest_in(record, sender) is not none }
+    }
+  }
 }
 
 // **At most once across a crash.** `synced` is the state at some sync, and `unsynced` is whatever
@@ -37,6 +47,13 @@ pub proof fn nothing_synced_is_forgotten(
   // **Signed for good.** Nor does it forget that a sender has had a signed reading accepted.
   claim every sender: u64 {
     if synced.has_signed(sender) { restarted.has_signed(sender) }
+  }
+
+  // **No going back.** Nor is a sender's highest ever lower than one that it may have been told.
+  claim every sender: u64 {
+    if synced.highest(sender) is some(told) {
+      restarted.highest(sender) is some(highest) and highest >= told
+    }
   }
 
   claim history.are_equivalent(restarted.log, written)
