@@ -13,10 +13,12 @@ pub fn launch(
   port: net.Port,
   options: exec.Start = exec.Start { error: :inherit },
   has_keys: Bool = false,
+  tells_highest: Bool = false,
 ) -> exec.Child {
   program = Env.get("PROGRAM") else panic("PROGRAM isn't set")
   var arguments: List<Text> = ["--listen", "127.0.0.1:{port}", "--data", "data"]
   if has_keys { arguments.push("--keys=keys.txt") }
+  if tells_highest { arguments.push("--tell-highest") }
   command = exec.any_program(program, arguments)
   :started(server) = exec.start(command, exec.Start { ..options, output: :pipe })
     else panic("the server didn't start")
@@ -27,8 +29,9 @@ pub fn start_server(
   port: net.Port,
   options: exec.Start = exec.Start { error: :inherit },
   has_keys: Bool = false,
+  tells_highest: Bool = false,
 ) -> exec.Child {
-  server = launch(port, options, has_keys)
+  server = launch(port, options, has_keys, tells_highest)
   if Exec.stream(server, :output)?.next() is none { panic("the server didn't start") }
   server
 }
@@ -49,7 +52,7 @@ pub fn send_signed(socket: net.Socket, key: [u8], sender: Int, payload: [u8] = "
 
 pub fn receive(socket: net.Socket) -> Reply {
   var reply = List<u8>()
-  if tasks.limit_waits(30s, () => Udp.receive(socket, edit reply, 52)) is not :ok(_, _) {
+  if tasks.limit_waits(30s, () => Udp.receive(socket, edit reply, 60)) is not :ok(_, _) {
     panic("there was no reply")
   }
 
