@@ -1,10 +1,10 @@
 # Notes
 
 ## Open questions
-- **Should a reading whose payload is under 8 bytes be told the highest?** `--tell-highest` was asked
-  for with no such exception. But the reply would then be longer than its reading, which rule 11
-  forbids so that a forged address can't amplify a flood. So it gets the reply without the highest.
-  A sensor can ask again with the same number and a longer payload, as README.md describes.
+- **Should a reading whose payload is under 8 bytes be told the highest?** `--tell-highest` was
+  asked for with no such exception. But the reply would then be longer than its reading, which rule
+  11 forbids so that a forged address can't amplify a flood. So it gets the reply without the
+  highest. A sensor can ask again with the same number and a longer payload, as README.md describes.
 
 ## Rules that must always hold
 1. A sender's number is accepted at most once, signed or not and under whichever key, even across
@@ -23,8 +23,8 @@
 10. A refused reading gets no reply, even as a replay, and changes nothing.
 11. A reply is never longer than its reading, and isn't a reading itself.
 12. No key ever appears in a message or in the data folder.
-13. The highest that a reply gives is exactly the highest number that its own sender had had accepted
-    when that copy was judged, even across crashes and restarts.
+13. The highest that a reply gives is exactly the highest number that its own sender had had
+    accepted when that copy was judged, even across crashes and restarts.
 14. `--tell-highest` changes no verdict, and nothing in the outbox.
 
 Rules 1, 6, 9 and 13, and the names that follow from them, needn't outlast a disk that damages or
@@ -34,8 +34,6 @@ loses what it has synced. README.md's limits say which damage goes unnoticed.
 - A sender's first number may be any, including 0, and the 1023 below it may still arrive.
 - A replay is known by its sender's id and number alone. Its payload and address don't matter.
 - An unsigned reading that was accepted before its sender got a key is still passed on.
-- Under `--tell-highest`, a `DUP` or `OLD` reply gives the highest if this copy's payload has 8 bytes
-  or more. The first copy's payload doesn't matter.
 - A reading that's turned away spends nothing, so its number can be accepted later.
 - A waiting reading counts toward the 32 MiB as its payload and 64 bytes more.
 - Every start that damage stops gives the same message. It names the folder, asks that it be kept

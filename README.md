@@ -75,12 +75,43 @@ a new one that you give to nobody.
 - Service. A flood can still fill the network or the CPU. Without `--signed-only`, unsigned readings
   can also fill the backlog or the memory, and then signed ones are turned away too.
 - The past. A number that was forged before its sender had a key stays spent, so a sensor that gets
-  `OLD1` for good still needs a new id. Unsigned readings that were accepted are still passed on,
-  and the outbox doesn't say which were signed.
+  `OLD1` for good still has to go on from its highest, as below, or get a new id. Unsigned readings
+  that were accepted are still passed on, and the outbox doesn't say which were signed.
 - A stolen key. Until it's removed, it can forge readings and replies, and send a number so far
   ahead that the sensor needs a new id. The server holds the same key as the sensor, so that goes
   for the key file too.
 - Senders that have no key. See the first of the limits below.
+
+## If a sensor loses its counter
+It starts again from 0, and its new readings are dropped as replays. With `--tell-highest`, those
+replies say how far it had counted. The option holds for that start alone. Older sensors can't read
+the longer replies, so only give it once all of yours can.
+
+    tmp/main --listen 127.0.0.1:9000 --data data --tell-highest
+
+Here sender 8 counts to 5000, reboots, and finds its place:
+
+    python3 -c '
+    import socket, struct
+    s = socket.socket(type=socket.SOCK_DGRAM)
+    def send(number, payload):
+        s.sendto(struct.pack(">4sQQ", b"TLM1", 8, number) + payload, ("127.0.0.1", 9000))
+        return s.recv(60)
+    send(5000, b"21.5C 40%RH")
+    tag, _, _, highest = struct.unpack(">4sQQQ", send(0, b"22.0C 41%RH"))
+    print(tag.decode(), highest, send(highest + 1, b"22.0C 41%RH")[:4].decode())'  # OLD1 5000 ACK1
+
+**A sensor that has lost its counter goes on from the highest plus one, and resends the dropped
+reading under a new number.**
+- One that still has its counter mustn't. Its `DUP1` or `DUP2` means that the reading did arrive, so
+  a new number would get it passed on twice. That can also happen just after a reboot, if a number
+  that had never arrived is accepted, and the acknowledgment is lost.
+- **A payload under 8 bytes gets no highest,** since a reply is never longer than its reading. After
+  such a reply, send the same number again with the payload padded to 8 bytes. That copy is dropped
+  too, so the padding isn't passed on.
+- **An unsigned reply can be forged.** A false highest can make a sensor use up all its numbers, or
+  send a reading twice. A sensor that signs has to check the reply's signature first. Even a signed
+  reply may be a copy of an earlier one, so a sensor should never move its counter back for one.
 
 ## If the data is damaged
 The server exits with 4 and leaves its log as it is. Keep that folder unchanged, and try these on a
@@ -109,13 +140,13 @@ expect that, and drop repeats by their sender and number.
 - Once a signed reading has been accepted, a release from before signing takes the data for damaged.
 - The HMAC comes from Stet's `sha256`, which is marked as experimental, since no cryptographer has
   read it.
-- A sensor that loses its counter needs a new id, since a sender is never forgotten and numbers
-  don't wrap.
+- A sensor that loses its counter needs `--tell-highest` or a new id, since a sender is never
+  forgotten. Numbers don't wrap, so one whose highest is 18446744073709551615 needs a new id anyway.
 - The data has to be on a local disk, and never on NFS, where a kill during a rename can pass a
   batch on twice.
 - The disk has to keep what it has synced. Damage normally stops the start, but some goes unnoticed,
   and then numbers can be accepted again, readings lost or passed on twice, and a sender's signing
-  forgotten:
+  or its highest forgotten:
   - After a crash, damage in the last sync's records, or a log that has lost its end, looks like a
     write that the crash tore. Those records are dropped, which is logged unless the log ends just
     between two records.
@@ -142,6 +173,18 @@ key. A reply is the reading's first 20 bytes, with another tag:
 
 The reply to a signed reading has `ACK2`, `DUP2` or `OLD2`, and then the HMAC-SHA-256 of those 20
 bytes, under the key that signed that copy.
+
+With `--tell-highest`, a `DUP1`, `OLD1`, `DUP2` or `OLD2` also gives the highest number that its
+sender had had accepted when this copy was judged, if this copy's payload has 8 bytes or more. It's
+unsigned and big-endian, and the HMAC then covers all 28 bytes. The tags are the same, so tell the
+forms apart by their length. `ACK1` and `ACK2` never give it.
+
+| Bytes | The reply |
+|-|-|
+| 20 | tag, sender, number |
+| 28 | tag, sender, number, highest |
+| 52 | tag, sender, number, HMAC |
+| 60 | tag, sender, number, highest, HMAC |
 
 These are refused. They get no reply, even as replays, and change nothing. The first is logged at
 once, with its sender's id and the reason, and after that at most one a minute.
@@ -184,15 +227,20 @@ hidden files alone. Sync the folder after a removal, if that has to outlast a po
 
 **Crashes**
 - Each change writes the one record that it applies, and a start applies each record that it reads
-  back. A checkpoint gives the same verdicts and waiting readings as the records that it replaces.
-- So a restart never accepts a number whose acceptance was synced, and has the same readings waiting
-  as its records left. None of those records is refused, wherever the crash cut the log short.
+  back. A checkpoint gives the same verdicts, highest numbers and waiting readings as the records
+  that it replaces.
+- So a restart never accepts a number whose acceptance was synced, and has the same highest numbers
+  and readings waiting as its records left. No sender's highest is lower than it was at any sync.
+  None of those records is refused, wherever the crash cut the log short.
 
 **Replies**
 - No reply is sent until the log says that all of it is synced. Then each verdict is sent once, with
   its own tag, sender and number, to the address that came with the reading.
 - Datagrams are parsed and replies are laid out as described above. A reply is never longer than its
   reading, and isn't a reading itself.
+- A reply gives a highest exactly when that's turned on, the reading was dropped, and its payload
+  has 8 bytes or more. It's that sender's highest in the log when the copy was judged, and every
+  number above it is then new.
 - A new reading that isn't refused is turned away exactly when the log can't take it, or one of the
   limits above is reached. Those never keep a replay from its verdict, though its reply waits for
   the sync too.
@@ -222,6 +270,9 @@ Those about signing say which HMAC is checked. That nobody can make one without 
 - That the key file is read as described, that its keys and `--signed-only` are the ones in force,
   and that no key reaches a message or the disk. Signed readings are in the simulations too, and in
   the comparison with a list, where keys and options change at each start.
+- That `--tell-highest` turns the highest on for just that start, and changes no verdict and nothing
+  in the outbox. It's one of the options in that comparison. The simulations check that a highest
+  that was told stays accepted, and the built server tells a million senders theirs after a kill.
 - That the steps of a batch add up to each reading being passed on exactly once and in order,
   through crashes, in those same tests.
 - That batches keep coming, and that the running server's names go on through a restart.
