@@ -216,51 +216,59 @@ hidden files alone. Sync the folder after a removal, if that has to outlast a po
   Nothing makes it new again, and a replay changes nothing.
 
 **Signing**
-- Given the keys that were loaded, a reading is refused exactly in the four cases above, and then it
-  changes nothing and gets no reply. Reading the key file is only tested.
-- So while a sender has a key, and once it has had a signed reading accepted, only a genuine reading
-  spends its numbers or joins the queue for the outbox under its id.
-- A signature is checked against every byte that precedes it, and the reply is signed with a key of
-  that sender's which gave it.
+- A reading is refused exactly in the four cases under "The protocol", and then it changes nothing
+  and gets no reply. Reading the key file is only tested.
+- So if a sender has a key, or has ever had a signed reading accepted, only a genuine reading can
+  use up its numbers or join the queue for the outbox under its id.
+- A signature is checked against every byte that precedes it, and the reply is signed with the same
+  key as the reading.
 - Nothing makes the server forget that a sender has signed: no later record, no checkpoint, and no
   restart once that was synced.
 
-**Crashes**
-- Each change writes the one record that it applies, and a start applies each record that it reads
-  back. A checkpoint gives the same verdicts, highest numbers and waiting readings as the records
-  that it replaces.
-- So a restart never accepts a number whose acceptance was synced, and has the same highest numbers
-  and readings waiting as its records left. No sender's highest is lower than it was at any sync.
-  None of those records is refused, wherever the crash cut the log short.
+**Crashes,** given that a start gets the log's records back (see "Where the proofs stop")
+- Each change is written to the log as one record, and replaying that record makes the same change.
+- A checkpoint, which is a summary that replaces earlier records, gives the same verdicts, highest
+  numbers and waiting readings as they did.
+- After a restart, a number whose acceptance was synced to disk is never accepted again, and no
+  sender's highest is lower than it was at any sync.
+- A restart has just the highest numbers and waiting readings that its records give. Wherever a
+  crash cut the log short, the records that are left can all be replayed.
 
 **Replies**
-- No reply is sent until the log says that all of it is synced. Then each verdict is sent once, with
-  its own tag, sender and number, to the address that came with the reading.
+- No reply is sent until the log says that everything accepted so far is on disk. Then each reply is
+  sent once, with its own tag, sender and number, to the address that came with the reading.
 - Datagrams are parsed and replies are laid out as described above. A reply is never longer than its
   reading, and isn't a reading itself.
 - A reply gives a highest exactly when that's turned on, the reading was dropped, and its payload
   has 8 bytes or more. It's that sender's highest in the log when the copy was judged, and every
   number above it is then new.
-- A new reading that isn't refused is turned away exactly when the log can't take it, or one of the
-  limits above is reached. Those never keep a replay from its verdict, though its reply waits for
-  the sync too.
+- A new reading that isn't refused is turned away exactly when the log can't take it, 32 MiB are
+  waiting, or its sender is new and there's no room for one. A replay is never turned away for those
+  reasons, though its reply waits for the disk too.
 - The datagrams that are answered together have under 2 MiB of payloads, apart from the last.
 
 **The outbox**
 - Each accepted reading joins the queue for the outbox once, with its payload.
-- Readings leave the queue only once a draft is saved with just their lines, in the order that they
-  were accepted. It's renamed into view only after the log has synced a note of it, and before the
-  next draft is begun. It isn't saved again once that note is written.
+- Readings leave the queue only once they're saved as a draft, which is a hidden file in the outbox.
+  It has just their lines, in the order that they were accepted.
+- The log then notes the draft, and it's never saved again. It's renamed into view only once that
+  note is on disk.
+- The next draft isn't begun until the last has been renamed or is missing. **A missing draft is
+  taken as passed on,** so removing or replacing the outbox's folder can lose a batch, with no
+  warning. That each reading is passed on exactly once is only tested.
 - Each batch's number is one more than the last in the log, and its draft is only ever renamed to
   that number, padded with zeros to twelve digits, and `.txt`. Up to 999,999,999,999, those names
   all differ, and sort in the order of their numbers.
 
 ## Where the proofs stop
-The proofs about crashes (src/recovery.stet) take it as given that a start reads back the last
-checkpoint, and then the records that followed it, in order and at least up to the last sync. That's
-the job of the log's library and the disk, and the limits above have the cases known to break it.
-The claims about a window and a change hold for calls that return. If one panics, the server stops.
-Those about signing say which HMAC is checked. That nobody can make one without the key is assumed.
+- All that's proved about a restart (src/recovery.stet) assumes that it replays the last checkpoint
+  and then every later record, in order and at least up to the last sync. That depends on the disk,
+  the log's library, and the server's own code that opens the log, and is only tested. "Limits" has
+  the cases known to break it.
+- The proofs don't rule out a panic. If one comes while a reading is judged or recorded, the server
+  stops.
+- The proofs about signing say which HMAC is checked. That nobody can make one without the key is
+  assumed.
 
 ## What's only tested
 - That the log does give back what it was given, that main puts these parts together, and so that
