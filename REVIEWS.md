@@ -58,3 +58,56 @@ Each of these was seen. README.md or NOTES.md names the first six.
 - The data folder moved, copied and replaced while in use, and each log file cut or removed.
 - A million senders through a kill, ids chosen to collide, a full backlog through a kill, restarts
   in short memory, and a shutdown during a flood of junk or forged readings.
+
+## 2027-01-07, at b57c2e3
+This looked where the review above didn't, and found one small bug, which loses no data. The code
+hasn't changed since that review, so its two bugs are still open.
+
+### Bugs
+**3. In short memory, a backlog that's long gone still keeps new senders out.**
+- Input: start on a new data folder with `STET_MEMORY=32M`, and send sender 7's number 0. Once it's
+  passed on, move `data/outbox` away, send 7's numbers 1 to 505,000 with the payload `21`, and move
+  it back. All get `ACK1`, and all are passed on. Then send sender 8's number 1.
+- Right answer: `ACK1`. The server has one sender and nothing waiting, and without that backlog it
+  had room for about 105,000. README.md says that a full backlog takes more memory only "briefly".
+- What it did: it gave no reply, and logged "there's no memory for another sender". It held 23 MB,
+  against 3.5 MB when new, and still did so three minutes and a checkpoint later. Two restarts
+  straight after the backlog didn't help. A restart after the checkpoint did.
+- With more memory, some of the room is lost. After a backlog of 400,000 readings of 11 bytes, 64 MB
+  took about 133,000 senders in place of 266,000, and 256 MB took 945,000 in place of a million.
+  All of these limits are below the 345 MB that README.md asks for in all.
+
+### For the owner to decide
+Each of these was seen. README.md names only the last.
+- **A rebooted sensor that follows README.md can still lose a reading,** if one from before the
+  reboot turns up late. Told 600, it resends as 601. But its old 601 has just arrived, so it gets a
+  genuine `DUP2`, which README.md says means that the reading did arrive. Only the old one is passed on.
+- **`--keys a --keys b` ignores `a`, with no warning.** A sender in `a` that had never signed had a
+  forged, unsigned 18446744073709551615 accepted, and then got `OLD2` once its key was loaded.
+- **A full backlog needs about 100 MB of disk to drain,** and README.md gives no figure for the disk.
+  With 64 or 90 MB in all, one sender's burst of 60,000-byte readings stopped the service, even with
+  the outbox empty and after a restart. The log said why, and with more room nothing was lost.
+- The server creates the data folder with mode 0700, so the outbox's reader has to be the same user.
+  The outbox has 0755 and its files 0644, so opening up the data folder shows them to every user.
+- When each sync took 20 s, a shutdown took 80 s, though NOTES.md's "up to 5 s for the disk" reads
+  like a bound on it. It exited with 0, and lost nothing.
+- After a kill, one changed bit in the last sync's record gets its acknowledged number accepted
+  again. That's logged.
+
+### What was tried, and held
+- 1,063 power failures, made by rebuilding the data folder from the built server's traced calls,
+  with unsynced sectors and renames lost, across checkpoints, kills and shutdowns. Each one started,
+  and no acknowledged reading was accepted again, lost or passed on twice. With the log's syncs
+  ignored, the same check failed, as it should.
+- 10,820 starts on a log with a byte changed, or with a part cut off or zeroed. Only the damage that
+  README.md names went unnoticed, and each start that exited with 4 left the files as they were.
+- A disk that filled while the reader was away, with and without a kill (its limit was emulated).
+  Kills while a draft was being saved, which left no stray file.
+- Payloads of newlines, zeros, every byte and the log's own contents, through kills.
+- 64,000 datagrams from three peers, merged by the system across the edges of bursts, with empty
+  ones between. Batches kept coming during five kinds of flood.
+- Nine errors each on sending and receiving, closed or full standard streams, and SIGHUP.
+- 1,500 altered key files against README.md's rules, 24 odd command lines, and a folder, pipe, link
+  or junk in place of each of the server's files.
+- Senders added up to 14 limits on memory, from 16 to 350 MB, each followed by a kill and a restart.
+- Seven minutes with 600,000 files in the outbox, through timed checkpoints and then a kill.
