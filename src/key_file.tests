@@ -1,4 +1,4 @@
-// What a start does with its key file.
+// What a start does with its options and its key file.
 import server/scenarios { main_host, run_command, write_file }
 import ./helpers { key_a, key_b, send, start_with }
 import ./main
@@ -71,5 +71,23 @@ test "a good key file lets the server start, even if it's empty" {
 test "--signed-only without --keys stops the start with 2" {
   with_stopped_server(() => {
     expect expect_bad_start("--signed-only").contains("--signed-only needs --keys")
+  })
+}
+
+test "an option that's given twice stops the start with 2, and is named" {
+  (options, name) = each(
+    ("--keys a --keys b", "--keys"),
+    ("--keys=a --keys=b", "--keys"),
+    ("--keys a --keys a", "--keys"),
+    ("--data other", "--data"),
+    ("--listen 127.0.0.1:8091", "--listen"),
+    ("--max-senders 1 --keys a --max-senders=2", "--max-senders"),
+  )
+
+  with_stopped_server(() => {
+    write_file("a", "7 {key_a}\n")
+    write_file("b", "9 {key_b}\n")
+    expect expect_bad_start(options).contains("{name} was given twice")
+    expect not main_host().edit_disk(disk => disk.is_folder("other"))
   })
 }
