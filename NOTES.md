@@ -26,6 +26,7 @@
 13. The highest that a reply gives is exactly the highest number that its own sender had had
     accepted when that copy was judged, even across crashes and restarts.
 14. `--tell-highest` changes no verdict, and nothing in the outbox.
+15. A server that starts has every key that it was given in force.
 
 Rules 1, 6, 9 and 13, and the names that follow from them, needn't outlast a disk that damages or
 loses what it has synced. README.md's limits say which damage goes unnoticed.

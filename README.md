@@ -20,7 +20,7 @@ In another terminal, send sender 7's reading number 1 twice, and look at what wa
 The data folder is created if it's missing. It's the only record of which numbers were accepted, so
 don't remove it or go back to an older copy. SIGTERM or Ctrl-C stops the server cleanly. It exits
 with 2 for a bad option or key file, 3 if the data is in use, 4 if it's damaged, and 1 for any other
-failure.
+failure. Giving an option a value twice is a bad option, so put all the keys in one file.
 
 ## Signing
 Make a key for sender 7, and start the server with it:

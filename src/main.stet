@@ -67,7 +67,7 @@ fn serve(address: net.Address, outbox_folder: Path, tells_highest: Bool) {
 // The exit code is 2 for a bad option or key file, 3 if the data is in use, 4 if it's damaged, and
 // 1 for any other failure.
 fn main() {
-  options = cli.read<Options>("replay-guard")
+  options = cli.read<Options>("replay-guard", reject_repeats: true)
   keys = if options.keys is some(file) { keyring.load(file.path()) } else { Keyring.new() }
   policy = Policy { keyring: keys, is_signed_only: options.signed_only }
   _serving = serving.begin()
