@@ -1,6 +1,6 @@
 // What a start does with its options and its key file.
 import server/scenarios { main_host, run_command, write_file }
-import ./helpers { key_a, key_b, send, start_with }
+import ./helpers { key_a, key_b, send, send_signed, start_with }
 import ./main
 
 with scenarios
@@ -37,6 +37,23 @@ test "blank lines count toward a bad line's number, and the last line needs no e
   with_stopped_server(() => {
     write_file("keys.txt", "\r\n\n7 {key_a}\r\n \r\n8")
     expect expect_bad_start("--keys keys.txt").contains("line 5 of")
+  })
+}
+
+test "a CR inside a line makes it a bad line, even if it's a comment" {
+  (contents, line_number) = each(("# keys\r7 {key_a}\r", 1), ("9 {key_b}\n# keys\r7 {key_a}\n", 2))
+  with_stopped_server(() => {
+    write_file("keys.txt", contents)
+    message = expect_bad_start("--keys keys.txt")
+    expect message.contains("line {line_number} of the key file keys.txt")
+    expect not message.contains("11") and not message.contains("22")
+  })
+}
+
+test "a CR at the end of a line is just space" {
+  with_stopped_server(() => {
+    start_with(each("# keys\r\n7 {key_a}\r\n", "7 {key_a}\r"))
+    expect send_signed(key_a, 7, 1) == "ACK2" and send(7, 2) == ""
   })
 }
 
