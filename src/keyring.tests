@@ -1,5 +1,6 @@
 import codec
 import sha256
+import system { FakeDisk }
 
 const a = "11".repeat(32)
 const b = "22".repeat(32)
@@ -51,4 +52,41 @@ test "a sender can't be listed twice, however its id is written" {
   var keyring = Keyring.new()
   keyring.add_line("7 {a}")
   expect keyring.add_line(each("7 {a}", "007 {b}")) fails :repeated
+}
+
+// A file as its author sees it, in an editor that ends a line at any of these.
+type Line = entry | comment | blank
+
+table Ending | text: Str {
+  lf         | "\n"
+  crlf       | "\r\n"
+  cr         | "\r"
+  padded_cr  | " \r\t"
+}
+
+test "a file loads with every key that was written in it, or else names its bad line" (
+  lines: List<(Line, Ending)>,
+) with Fs, Disk, FileInfo, FileControl = FakeDisk.new() {
+  // The file is bad if two lines that aren't blank have no LF between them.
+  var contents = "", senders = List<u64>(), bad_line: Int? = none, is_line_taken = false
+  for at, (line, ending) in lines {
+    if line is not :blank {
+      if is_line_taken and bad_line is none { bad_line = contents.count("\n") + 1 }
+      is_line_taken = true
+      contents.add(if line is :entry { "{at} {a}" } else { "# sensors" })
+    }
+
+    if line is :entry { senders.push(u64(at)) }
+    contents.add(ending.text)
+    if ending is :lf | :crlf { is_line_taken = false }
+  }
+
+  Fs.files["keys.txt"] = copy contents.bytes
+  keyring = load("keys.txt") catch e {
+    expect bad_line is some(number) and "{e}".contains("line {number} of")
+    return
+  }
+
+  expect keyring.by_sender.keys() == senders
+  expect bad_line is none
 }
