@@ -41,9 +41,10 @@ Then send a signed reading, and check the reply's signature, as a sensor has to:
 
 The key file is read at each start, so an edit needs a restart. A line has a sender's id in decimal,
 and then one or two keys of 64 hex digits in either case, separated by spaces or tabs. Space around
-a line, CRLF, blank lines and lines that begin with `#` are allowed. Any other line, a sender that's
-listed twice or a file that can't be read stops the start, before the data folder is touched. Give
-each sensor its own key, and keep the file private and outside the data folder.
+a line, CRLF, blank lines and lines that begin with `#` are allowed. Any other line, a CR inside any
+line (even a comment), a sender that's listed twice or a file that can't be read stops the start,
+before the data folder is touched. Give each sensor its own key, and keep the file private and
+outside the data folder.
 
 Keys take about 100 bytes of memory for each sender that's listed, whether it has one or two, so
 100 MB for a million. A sender that has had a signed reading accepted takes about 20 bytes more for

@@ -16,6 +16,7 @@ pub type Keyring { by_sender: Map<u64, SenderKeys> = Map() }
 table BadLine | explanation: Literal {
   malformed   | "isn't a sender's id and then one or two keys of 64 hex digits"
   repeated    | "has a sender that's already listed"
+  inner_cr    | "has a CR inside it, but lines have to end in LF or CR LF"
 }
 
 pub fn Keyring.new() -> Keyring { Keyring {} }
@@ -38,6 +39,9 @@ pub fn load(path: Path) -> Keyring {
 
 fn Keyring.add_line(edit self, line: [u8]) fails BadLine {
   text = line.trim()
+
+  // An editor may show a CR as the end of a line, so a comment with one could be hiding keys.
+  if text.has('\r') { fail :inner_cr }
   if text.is_empty() or text.starts_with("#") { return }
   (sender, keys) = parse_entry(text) else fail :malformed
   if @has(sender) { fail :repeated }

@@ -37,7 +37,6 @@ test "any other line is malformed" {
     "7 {a} {b[2..]}",
     "7 {a} # a comment",
     "7,{a}",
-    "7\r{a}",
     "+7 {a}",
     "-0 {a}",
     "0x7 {a}",
@@ -46,6 +45,11 @@ test "any other line is malformed" {
     var keyring = Keyring.new()
     expect keyring.add_line(line) fails :malformed
   }
+}
+
+test "a line can't have a CR inside it" {
+  var keyring = Keyring.new()
+  expect keyring.add_line(each("7\r{a}", "7 {a}\r8 {b}", "#\r#")) fails :inner_cr
 }
 
 test "a sender can't be listed twice, however its id is written" {
