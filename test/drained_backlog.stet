@@ -1,56 +1,19 @@
-// Lets a backlog build up and drain in short memory, which a scene can't do, and then adds senders.
+// Once the largest backlog has been passed on, new senders get in, and do after a kill too.
 import exec
-import io
-import net
 import settings
-import tasks
-import ./driver { burst_size, connect, outbox_lines, receive, send, start_server }
-
-const sender = 7
-
-fn start_in_short_memory(port: net.Port) -> exec.Child {
-  start_server(port, exec.Start { settings: [exec.EnvVar { name: "STET_MEMORY", value: "32M" }] })
-}
-
-fn expect_ack(socket: net.Socket) {
-  if receive(socket).tag != "ACK1" { panic("a new reading wasn't acknowledged") }
-}
-
-fn wait_for_lines(count: Int) {
-  for _ in 0..120 {
-    if outbox_lines().size == count { return }
-    _ = tasks.sleep(500ms)
-  }
-
-  panic("the readings weren't passed on")
-}
-
-// The readings wait while the outbox is away, and have all been passed on when this returns.
-fn pass_backlog_on(socket: net.Socket, count: Int, payload: [u8]) {
-  send(socket, sender, number: 0)
-  expect_ack(socket)
-  wait_for_lines(1)
-
-  io.rename("data/outbox", "away")
-  for first in 1..=count by burst_size {
-    for number in first..first + burst_size { send(socket, sender, payload, u64(number)) }
-    for _ in 0..burst_size { expect_ack(socket) }
-  }
-
-  io.rename("away", "data/outbox")
-  wait_for_lines(1 + count)
-}
+import ./backlog { expect_ack, pass_backlog_on, start_in_short_memory }
+import ./driver { connect, send }
 
 fn main() {
   port = settings.port("PORT") else panic("PORT isn't set")
-  server = start_in_short_memory(port)
+  server = start_in_short_memory(port, "32M")
   socket = connect(port)
   pass_backlog_on(socket, 505_000, "21")
   send(socket, 8)
   expect_ack(socket)
   _ = exec.stop(server, :kill, 10s)
 
-  restarted = start_in_short_memory(port)
+  restarted = start_in_short_memory(port, "32M")
   send(socket, 9)
   expect_ack(socket)
   _ = exec.stop(restarted, :kill, 10s)

@@ -73,6 +73,20 @@ pub fn send_all(socket: net.Socket, from: Int, to: Int, allowed_tags: [Str]) {
   }
 }
 
+// Sends a reading from each of a burst of new senders, and returns those that got no reply. Replies
+// come in order, so the reply to a replay of the known sender's number 1 marks the burst's end.
+pub fn send_burst(socket: net.Socket, first: Int, known_sender: Int) -> List<Int> {
+  var unanswered = List.filled_by(burst_size, i => first + i)
+  for sender in unanswered { send(socket, sender) }
+  send(socket, known_sender)
+  loop {
+    reply = receive(socket)
+    if reply.sender == known_sender and reply.tag == "DUP1" { return unanswered }
+    if reply.tag != "ACK1" { panic("a new sender was told {reply.tag}") }
+    unanswered.retain(sender => sender != reply.sender)
+  }
+}
+
 pub fn outbox_lines() -> List<Text> {
   var lines = List<Text>()
   for name in io.list_names("data/outbox") {

@@ -5,9 +5,10 @@ import exec
 import io
 import net
 import settings
-import ./driver { connect, outbox_lines, receive, send, send_signed, start_server }
+import ./driver {
+  burst_size, connect, outbox_lines, receive, send, send_burst, send_signed, start_server,
+}
 
-const burst_size = 100
 const known_sender = 0
 const sender_with_key = 1_000_000
 const key = "k".repeat(32)
@@ -15,20 +16,6 @@ const key = "k".repeat(32)
 // At about 200 bytes each, the first number of senders fits easily in 16 MB, and the second can't.
 const min_senders = 10_000
 const max_senders = 100_000
-
-// Sends a reading from each of a burst of new senders, and returns those that got no reply. Replies
-// come in order, so the reply to a replay marks the end of the burst.
-fn send_burst(socket: net.Socket, first: Int) -> List<Int> {
-  var unanswered = List.filled_by(burst_size, i => first + i)
-  for sender in unanswered { send(socket, sender) }
-  send(socket, known_sender)
-  loop {
-    reply = receive(socket)
-    if reply.sender == known_sender and reply.tag == "DUP1" { return unanswered }
-    if reply.tag != "ACK1" { panic("a new sender was told {reply.tag}") }
-    unanswered.retain(sender => sender != reply.sender)
-  }
-}
 
 fn expect_reply(socket: net.Socket, sender: Int, number: u64, tag: Str) {
   send(socket, sender, number: number)
@@ -50,7 +37,7 @@ fn main() {
   var sender_count = 1, refused = List<Int>()
   while refused.is_empty() {
     if sender_count > max_senders { panic("no sender was turned away") }
-    refused = send_burst(socket, sender_count)
+    refused = send_burst(socket, sender_count, known_sender)
     sender_count += burst_size
   }
 
