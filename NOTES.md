@@ -37,6 +37,7 @@ loses what it has synced. README.md's limits say which damage goes unnoticed.
 - An unsigned reading that was accepted before its sender got a key is still passed on.
 - A reading that's turned away spends nothing, so its number can be accepted later.
 - A waiting reading counts toward the 32 MiB as its payload and 64 bytes more.
+- Once a backlog has been passed on, there's about as much room for senders as without it.
 - Every start that damage stops gives the same message. It names the folder, asks that it be kept
   unchanged, warns against an older copy or an empty folder, and points to README.md. It never
   advises restoring a backup.

@@ -290,7 +290,8 @@ hidden files alone. Sync the folder after a removal, if that has to outlast a po
   with two keys each.
 - That a shutdown acknowledges the readings that it has accepted.
 - That a shortage of memory is noticed. The built server is run in 16 MB until it turns new
-  senders away. The figures for memory above were only measured by hand.
+  senders away, and has to have that room again once a backlog has been passed on. The figures for
+  memory above were only measured by hand.
 - That damage stops a start with 4 and the warning, and leaves the log as it is. The log's files are
   changed, cut, replaced and removed at random, after generated histories, and a folder is put in
   the place of each.

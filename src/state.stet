@@ -179,6 +179,7 @@ fn dequeue(edit backlog: List<Reading>, edit total_bytes: Size, count: Size) {
   freed = backlog[..count].sum(reading => i128(footprint(reading)))
   total_bytes = Size.of(total_bytes - freed) else panic("it's part of the total")
   backlog.remove_range(0, count)
+  backlog.shrink_to_fit()  // Spare capacity would take the room of new senders.
 }
 
 // Records that rebuild this state from a new one.
