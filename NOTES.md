@@ -1,10 +1,7 @@
 # Notes
 
 ## Open questions
-- **Should a reading whose payload is under 8 bytes be told the highest?** `--tell-highest` was
-  asked for with no such exception. But the reply would then be longer than its reading, which rule
-  11 forbids so that a forged address can't amplify a flood. So it gets the reply without the
-  highest. A sensor can ask again with the same number and a longer payload, as README.md describes.
+None.
 
 ## Rules that must always hold
 1. A sender's number is accepted at most once, signed or not and under whichever key, even across
