@@ -4,7 +4,7 @@ import server/scenarios {
   CommandResult, kill, power_loss, read_file_bytes, remove_file, run_command, send_sigterm, start,
   start_command, wait, write_file,
 }
-import ./helpers { flags, log_paths, send, write_log }
+import ./helpers { expect_damage_report, flags, log_paths, send, write_log }
 import ./main
 import ./protocol { Reading }
 import ./state { Record }
@@ -21,20 +21,6 @@ fn find_in_log(wanted: [u8]) -> (Str, List<u8>, Int) {
   }
 
   panic("the reading isn't in the log")
-}
-
-// An operator acts on this message, so it mustn't send them back to an older copy.
-fn expect_damage_report(run: CommandResult, folder: Str) {
-  expect run.exit_code == 4
-  expect not run.stderr.contains("backup") and not run.stderr.contains("stet doc")
-  for words in [
-    "the data in {folder} is damaged",
-    "Keep that folder unchanged",
-    "an older copy or an empty folder can accept numbers again and pass readings on twice",
-    "README.md",
-  ] {
-    expect run.stderr.contains(words)
-  }
 }
 
 // The files that the log may have, with none for each that isn't there.

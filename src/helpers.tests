@@ -3,7 +3,8 @@
 import codec
 import sha256
 import server/scenarios {
-  read_file, read_file_bytes, remove_file, start, udp_connect_to, write_bytes, write_file,
+  CommandResult, read_file, read_file_bytes, remove_file, start, udp_connect_to, write_bytes,
+  write_file,
 }
 import server/wal
 
@@ -129,4 +130,18 @@ pub fn write_log(records: [List<u8>]) {
   var log = wal.open_blocking("data", "log", _ => true)
   for record in records { log.append(record) }
   wal.ended(log)
+}
+
+// An operator acts on this message, so it mustn't send them back to an older copy.
+pub fn expect_damage_report(run: CommandResult, folder: Str) {
+  expect run.exit_code == 4
+  expect not run.stderr.contains("backup") and not run.stderr.contains("stet doc")
+  for words in [
+    "the data in {folder} is damaged",
+    "Keep that folder unchanged",
+    "an older copy or an empty folder can accept numbers again and pass readings on twice",
+    "README.md",
+  ] {
+    expect run.stderr.contains(words)
+  }
 }
