@@ -1,9 +1,12 @@
 // A folder that has lost its whole log mustn't be taken for a new one, nor a new one for damaged.
+import bytes
 import server/scenarios {
-  kill, main_host, read_file_bytes, remove_file, run_command, send_sigterm, start, wait, write_file,
+  checkpoint, kill, main_host, power_loss, read_file_bytes, remove_file, run_command, send_sigterm,
+  start, wait, write_file,
 }
-import ./helpers { expect_damage_report, flags, log_paths, send, take_outbox }
+import ./helpers { expect_damage_report, flags, log_paths, send, take_outbox, write_log }
 import ./main
+import ./state { Record }
 
 with scenarios
 
@@ -45,5 +48,62 @@ test "a folder that's empty, or has only an outbox, is new" {
     remove_file(placeholder)
     start([])
     expect send(7, 1) == "ACK1"
+  })
+}
+
+type Stop = kill | power_loss | shutdown
+type Loss = removed | emptied
+
+// Each run may take in a reading, may make a checkpoint, and stops.
+type Runs = List<(Bool, Bool, Stop)> where 1 <= it.size <= 3
+
+fn lose(path: Str, loss: Loss) {
+  if loss is :emptied { write_file(path, "") } else { remove_file(path) }
+}
+
+test "whatever a server did with a folder, losing both log files never makes it new" (
+  is_from_earlier_release: Bool,
+  runs: Runs,
+  losses: [Loss; 2],
+  end_loss: Loss?,
+) {
+  scenarios.run(main.main, autostart: false, settings: flags, () => {
+    if is_from_earlier_release { write_log([bytes.encode(Record.batch_count(3))]) }
+    for at, (has_reading, has_checkpoint, stop) in runs {
+      start([])
+      if has_reading { expect send(7, u64(at)) == "ACK1" }
+      if has_checkpoint { wait(61m, jumps: 3) }
+      match stop {
+        :kill => kill()
+        :power_loss => power_loss()
+        :shutdown => send_sigterm()
+      }
+    }
+
+    for at, path in log_paths { lose(path, losses[at]) }
+    if end_loss is some(loss) { lose("data/log.end", loss) }
+    expect_refusal_to_start()
+  })
+}
+
+test "whatever fails in the first starts, the folder is sound, and is then known to be used" {
+  is_lost = each(false, true)
+  scenarios.run(main.main, autostart: false, settings: flags, () => {
+    since = checkpoint()
+    simulate(() => {
+      start([])
+      kill()
+      start([])
+    })
+
+    power_loss()
+    expect not since.exit_codes().has(4)
+    if is_lost {
+      for path in log_paths { remove_file(path) }
+      expect_refusal_to_start()
+    } else {
+      start([])
+      expect send(7, 1) == "ACK1"
+    }
   })
 }
