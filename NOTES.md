@@ -24,6 +24,9 @@ None.
     accepted when that copy was judged, even across crashes and restarts.
 14. `--tell-highest` changes no verdict, and nothing in the outbox.
 15. A server that starts has every key that it was given in force.
+16. Losing both log files never makes a folder new once the server has listened with it, unless
+    `started` and `log.end` are lost too.
+17. No crash or power failure, even in the first start, makes a sound folder count as damaged.
 
 Rules 1, 6, 9 and 13, and the names that follow from them, needn't outlast a disk that damages or
 loses what it has synced. README.md's limits say which damage goes unnoticed.
@@ -40,6 +43,7 @@ loses what it has synced. README.md's limits say which damage goes unnoticed.
   advises restoring a backup.
 - A record that has a sound checksum but can't be replayed counts as damage, and so does a folder in
   place of `log.0` or `log.1`.
+- If a folder has no file `started` yet and its disk is full or failing, the start exits with 1.
 - Lowering `--max-senders` forgets nobody. It only keeps out new senders that have no key.
 - A batch never replaces a file in the outbox. Readings wait until that file is removed, and the
   log says so.

@@ -116,7 +116,8 @@ reading under a new number.**
 
 ## If the data is damaged
 The server exits with 4 and leaves its log as it is. Keep that folder unchanged, and try these on a
-copy of it. The `.txt` files in its outbox can still be read.
+copy of it. The `.txt` files in its outbox can still be read. `log.0` and `log.1` aren't text logs,
+but the data itself, so it's damage too if both are missing or empty in a folder that has been used.
 
 | You can | What it costs |
 |-|-|
@@ -151,7 +152,9 @@ expect that, and drop repeats by their sender and number.
   - After a crash, damage in the last sync's records, or a log that has lost its end, looks like a
     write that the crash tore. Those records are dropped, which is logged unless the log ends just
     between two records.
-  - If both `log.0` and `log.1` are missing or empty, the server logs that and starts afresh.
+  - A data folder that's missing, empty or has only an `outbox` in it is taken for a new one, so the
+    server logs that and starts afresh. It knows a used one by the file `started`, or by `log.end`.
+    An earlier release's folder gets `started` at its next start.
 - It needs all the memory that's given below, and that for keys on top. Short memory only keeps new
   senders out, so known ones can still take it to about 145 MB, and a restart with their readings
   waiting needs as much.
@@ -294,7 +297,8 @@ hidden files alone. Sync the folder after a removal, if that has to outlast a po
   memory above were only measured by hand.
 - That damage stops a start with 4 and the warning, and leaves the log as it is. The log's files are
   changed, cut, replaced and removed at random, after generated histories, and a folder is put in
-  the place of each.
+  the place of each. Both are lost together too, and a failure at any step of a first start has to
+  leave the folder sound.
 - A restart with a lower `--max-senders`, the exit codes 2 and 3, and what's logged.
 
 ## What's checked at run time

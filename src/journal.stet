@@ -14,7 +14,14 @@ import ./protocol { Message, Reading, Verdict }
 import ./signing_key { Key }
 import ./state { Record, State }
 
-pub shared port Journal = LoggedState { offer, batch_count, next_batch, note_draft, dump }
+pub shared port Journal = LoggedState {
+  offer,
+  batch_count,
+  next_batch,
+  note_draft,
+  note_start,
+  dump,
+}
 
 const max_backlog_bytes = 32 << 20
 
@@ -63,6 +70,7 @@ pub fn open(folder: Path, max_senders: Size, take policy: Policy) -> (wal.Writer
     result.1.max_senders == max_senders and identical(result.1.policy, old policy)
   }
 
+  if has_lost_log(folder) { fail damage_report(folder) }
   var recovered = State.new()
   log = open_log(folder, encoded => {
     claim replay(_, encoded) returned result
@@ -86,7 +94,7 @@ fn open_log(folder: Path, on_record: fn([u8]) -> Bool) -> wal.Writer {
 
   // A file that can't be looked at is left for `wal.open` to report. But it wouldn't call a folder
   // in a file's place damage.
-  paths: List<Path> = ["{folder}/log.0", "{folder}/log.1"]
+  paths = log_paths(folder)
   if paths.any(path => is_folder(path) catch _ { false }) { fail damage_report(folder) }
 
   missing = paths.filter(path => not (io.exists(path) catch _ { true }))
@@ -100,6 +108,38 @@ fn open_log(folder: Path, on_record: fn([u8]) -> Bool) -> wal.Writer {
 
     fail damage_report(folder)
   }
+}
+
+fn log_paths(folder: Path) -> List<Path> { ["{folder}/log.0", "{folder}/log.1"] }
+
+// `wal.open` would take such a folder for a new one. An earlier release left no mark, but left
+// log.end if it was shut down.
+fn has_lost_log(folder: Path) -> Bool {
+  had_log = is_marked_started(folder) or io.exists("{folder}/log.end")
+  had_log and log_paths(folder).all(path => is_missing_or_empty(path))
+}
+
+// Leaves a file that outlasts the log, so that its loss is noticed.
+pub fn mark_started(folder: Path) {
+  // While a log has no records, `wal.open` may empty both its files to begin it again. A crash just
+  // then would look like their loss, so there's a record on disk before there's a mark.
+  claim before wal.last_seq { Journal.note_start returned _ }
+  claim before wal.wait_synced(position) { last wal.last_seq returned position }
+  claim before io.save { wal.wait_synced returned true }
+
+  if is_marked_started(folder) { return io.sync_parent(mark_path(folder)) }
+  Journal.note_start() catch e { fail io.error(folder, e) }
+  if not wal.wait_synced(wal.last_seq()) { fail error.other("the log can't be synced") }
+  io.save(mark_path(folder), "")
+}
+
+fn is_marked_started(folder: Path) -> Bool { io.exists(mark_path(folder)) }
+
+fn mark_path(folder: Path) -> Path { "{folder}/started" }
+
+fn is_missing_or_empty(path: Path) -> Bool {
+  found = io.stat(path) else return true
+  found.size == 0
 }
 
 fn is_folder(path: Path) -> Bool { io.stat(path)?.kind == :folder }
@@ -298,6 +338,13 @@ pub fn LoggedState.note_draft(edit self, count: Size) fails system.FsError {
   }
 
   @commit(:drafted(count))
+}
+
+// Writes a record that changes nothing.
+pub fn LoggedState.note_start(edit self) fails system.FsError {
+  claim history.are_equivalent(@state.log, old @state.log)
+
+  @commit(:batch_count(@state.batch_count))
 }
 
 fn LoggedState.commit(edit self, record: Record) {

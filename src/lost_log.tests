@@ -1,8 +1,8 @@
 // A folder that has lost its whole log mustn't be taken for a new one, nor a new one for damaged.
 import bytes
 import server/scenarios {
-  checkpoint, kill, main_host, power_loss, read_file_bytes, remove_file, run_command, send_sigterm,
-  start, wait, write_file,
+  Checkpoint, becomes_true, checkpoint, kill, main_host, power_loss, program_is_running,
+  read_file_bytes, remove_file, run_command, send_sigterm, start, wait, write_file,
 }
 import ./helpers { expect_damage_report, flags, log_paths, send, take_outbox, write_log }
 import ./main
@@ -10,7 +10,11 @@ import ./state { Record }
 
 with scenarios
 
-fn all_files() -> Map<Text, List<u8>> { main_host().edit_disk(disk => copy disk.files) }
+fn all_files() -> Map<Text, List<u8>> {
+  var files = main_host().edit_disk(disk => copy disk.files)
+  files.retain((path, _) => path.starts_with("data/"))
+  files
+}
 
 fn expect_refusal_to_start() {
   before = all_files()
@@ -51,6 +55,15 @@ test "a folder that's empty, or has only an outbox, is new" {
   })
 }
 
+test "an earlier release's folder that has lost its log is known by log.end" {
+  scenarios.run(main.main, settings: flags, () => {
+    expect send(7, 1) == "ACK1"
+    send_sigterm()
+    for path in log_paths + ["data/started"] { remove_file(path) }
+    expect_refusal_to_start()
+  })
+}
+
 type Stop = kill | power_loss | shutdown
 type Loss = removed | emptied
 
@@ -86,15 +99,27 @@ test "whatever a server did with a folder, losing both log files never makes it 
   })
 }
 
+// It waits, since a simulation can delay each of a start's steps.
+fn has_listened(since: Checkpoint) -> Bool {
+  becomes_true(1m, () => since.output().contains("listening"))
+}
+
 test "whatever fails in the first starts, the folder is sound, and is then known to be used" {
   is_lost = each(false, true)
   scenarios.run(main.main, autostart: false, settings: flags, () => {
     since = checkpoint()
     simulate(() => {
       start([])
-      kill()
+      wait(1s)
+      if program_is_running() { kill() }
       start([])
     })
+
+    if not has_listened(since) {
+      expect since.exit_codes().last() == 1  // A failed call stopped it, so it gets another try.
+      start([])
+      expect has_listened(since)
+    }
 
     power_loss()
     expect not since.exit_codes().has(4)

@@ -24,6 +24,9 @@ claim never uses wal.write except [journal.LoggedState.commit]
 claim never uses state.State.apply except [journal.LoggedState.commit, journal.open]
 claim never uses wal.Checkpoint.put except [journal.LoggedState.dump]
 
+// Once the server has listened, its folder can be told from a new one.
+claim before net.listen_udp { journal.mark_started returned _ }
+
 // Readings leave the backlog, and files are written, in no other way.
 claim never uses Journal.note_draft except [outbox.pass_on]
 
@@ -31,6 +34,7 @@ claim never uses files except [
   files.read,
   wal.Wal,
   journal.open,
+  journal.mark_started,
   journal.run_writer,
   io.make_folders,
   outbox.pass_on,
@@ -45,13 +49,15 @@ data Options is cli.Cli {
   tell_highest: Bool,             // give the sender's highest number in a DUP or OLD reply
 } where not signed_only or keys is not none, "--signed-only needs --keys"
 
-fn serve(address: net.Address, outbox_folder: Path, tells_highest: Bool) {
+fn serve(address: net.Address, data: Path, tells_highest: Bool) {
   // The restart after a crash needs a checkpoint, or repeated crashes would keep growing the log.
   _ = tasks.within(10s, () => {
     while wal.is_checkpoint_due() and tasks.sleep(10ms) is :woke {}
   })
 
+  outbox_folder: Path = "{data}/outbox"
   io.make_folders(outbox_folder)
+  journal.mark_started(data)
   socket = net.listen_udp(address.host, address.port)
   Console.line("listening on {address}")
   tasks.cancel_when(
@@ -75,10 +81,7 @@ fn main() {
   (log, recovered) = journal.open(data, options.max_senders, policy)
   with wal.Wal = take log {
     with Journal = take recovered {
-      tasks.cancel_when(
-        () => serve(options.listen, "{data}/outbox", options.tell_highest),
-        journal.run_writer,
-      )
+      tasks.cancel_when(() => serve(options.listen, data, options.tell_highest), journal.run_writer)
     }
   }
 }

@@ -117,6 +117,8 @@ spec fn is_file_in(path: Path, folder: Path, name: [u8]) -> Bool {
 }
 
 fn lines(readings: [Reading]) -> Text {
+  claim result.bytes == readings.flat_map(reading => line_of(reading))
+
   var text = ""
   for reading in readings {
     text.add("{reading.sender} {reading.number} {codec.hex(reading.payload)}\n")

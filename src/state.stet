@@ -45,7 +45,7 @@ pub type Record =
   | accepted_signed(Reading)  // It's one record, so no crash can keep the number but lose the fact.
   | drafted(count: Size)  // The next batch has this many readings, from the front of the backlog.
 
-  // Only a snapshot has these.
+  // Only a snapshot has these, except that a first start repeats the count of batches.
   | window(sender: u64, window: Window)
   | signed_window(sender: u64, window: Window)  // Its sender has had a signed reading accepted.
   | waiting(Reading)
