@@ -3,8 +3,8 @@
 import codec
 import sha256
 import server/scenarios {
-  CommandResult, read_file, read_file_bytes, remove_file, start, udp_connect_to, write_bytes,
-  write_file,
+  CommandResult, main_host, read_file, read_file_bytes, remove_file, start, udp_connect_to,
+  write_bytes, write_file,
 }
 import server/wal
 
@@ -119,6 +119,17 @@ pub fn take_outbox() -> List<Text> {
   }
 
   lines
+}
+
+// The name and the text of each file in the outbox, even a hidden one, in order of name.
+pub fn read_outbox() -> List<(Text, Text)> {
+  var files = List<(Text, Text)>()
+  for path in main_host().edit_disk(disk => disk.files.keys()).sorted() {
+    name = path.strip_prefix("data/outbox/") else continue
+    files.push((name, read_file(path) else panic("it was just listed")))
+  }
+
+  files
 }
 
 pub fn is_in_log(payload: [u8]) -> Bool {

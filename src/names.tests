@@ -1,22 +1,11 @@
 // The outbox's names at batch numbers that the other scenes never reach.
 import bytes
-import server/scenarios { kill, main_host, power_loss, read_file, send_sigterm, start, wait }
-import ./helpers { flags, send, write_log }
+import server/scenarios { kill, power_loss, send_sigterm, start, wait }
+import ./helpers { flags, read_outbox, send, write_log }
 import ./main
 import ./state { Record }
 
 with scenarios
-
-// The name and the text of each file in the outbox, even a hidden one, in order of name.
-fn read_outbox() -> List<(Text, Text)> {
-  var files = List<(Text, Text)>()
-  for path in main_host().edit_disk(disk => disk.files.keys()).sorted() {
-    name = path.strip_prefix("data/outbox/") else continue
-    files.push((name, read_file(path) else panic("it was just listed")))
-  }
-
-  files
-}
 
 fn send_as_batch(number: u64) {
   expect send(7, number) == "ACK1"
