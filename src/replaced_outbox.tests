@@ -1,6 +1,9 @@
 // The outbox's folder is its reader's, who may remove or replace it at any time.
 import io
-import server/scenarios { kill, main_host, start, wait, write_file }
+import server/scenarios {
+  kill, main_host, power_loss, program_is_running, remove_file, send_sigterm, start, wait,
+  write_file,
+}
 import ./helpers { batch_path, flags, read_outbox, send }
 import ./main
 
@@ -13,7 +16,10 @@ fn remove_outbox() {
 }
 
 fn move_outbox() {
-  main_host().run_function(() => io.rename("data/outbox", "old"))
+  main_host().run_function(() => {
+    io.remove_tree("old")
+    if io.exists("data/outbox") { io.rename("data/outbox", "old") }
+  })
 }
 
 fn make_outbox() {
@@ -52,5 +58,89 @@ test "a batch that has appeared doesn't come again in a new outbox" {
     expect send(7, 2, "b") == "ACK1"
     wait(3s)
     expect read_outbox() == [("000000000002.txt", "7 2 62\n")]
+  })
+}
+
+// What the reader has been given, in all the folders that it has had.
+type Reader { batch_count: Int = 0, lines: List<Text> = [] }
+
+// Takes the batches, which have to go on from the last, and any empty file that was in their way.
+fn Reader.take_files(edit self) {
+  for (name, text) in read_outbox() {
+    if not name.ends_with(".txt") { continue }
+    remove_file("data/outbox/{name}")
+    if text.is_empty() { continue }
+    @batch_count += 1
+    expect "data/outbox/{name}" == batch_path(@batch_count)
+    for line in text.lines() { @lines.push(line) }
+  }
+}
+
+type Step =
+  | send_and_wait
+  | send
+  | checkpoint
+  | take_files
+  | block
+  | remove
+  | move_away
+  | make
+  | kill
+  | power_loss
+  | shutdown
+  | start
+
+type Steps = List<Step> where it.size <= 24
+
+test "whatever is done to the outbox, each reading appears once and in order" (steps: Steps) {
+  with_server(() => {
+    var reader = Reader {}, acknowledged = List<Text>()
+    for at, step in steps {
+      if step is :take_files | :block | :remove | :move_away { reader.take_files() }
+      match step {
+        :send | :send_and_wait => {
+          if not program_is_running() { start([]) }
+          expect send(7, u64(at)) == "ACK1"
+          acknowledged.push("7 {at} ")
+          if step is :send_and_wait { wait(1500ms) }
+        }
+        :checkpoint => wait(61m, jumps: 3)
+        :take_files => {}
+        :block => write_file(batch_path(reader.batch_count + 1), "")
+        :remove => remove_outbox()
+        :move_away => move_outbox()
+        :make => make_outbox()
+        :kill => if program_is_running() { kill() }
+        :power_loss => if program_is_running() { power_loss() }
+        :shutdown => if program_is_running() { send_sigterm() }
+        :start => start([])
+      }
+    }
+
+    reader.take_files()
+    if program_is_running() { make_outbox() } else { start([]) }
+    wait(3s)
+    reader.take_files()
+    expect reader.lines == acknowledged
+  })
+}
+
+test "wherever passing a batch on fails, it appears once though the outbox is then removed" {
+  with_server(() => {
+    var reader = Reader {}
+    expect send(7, 1) == "ACK1"
+    simulate(() => {
+      send_sigterm()
+      if program_is_running() { kill() }
+      reader.take_files()
+      remove_outbox()
+    })
+
+    start([])
+    expect send(7, 2) == "ACK1"
+    wait(3s)
+    power_loss()
+    reader.take_files()
+    expect reader.lines == ["7 1 ", "7 2 "]
   })
 }
