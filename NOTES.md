@@ -11,7 +11,8 @@ None.
    other senders do.
 4. Jumping ahead by n leaves the same window as n steps of one.
 5. A sender is told that a number arrived only once its acceptance is on disk.
-6. Every accepted reading is passed on exactly once, to the outbox folder, and nothing else is.
+6. Every accepted reading is passed on exactly once and in order, to the outbox folder, and nothing
+   else is. That holds whenever the folder is removed or replaced, even across crashes.
 7. Batch n appears as n in twelve digits, padded with zeros, and `.txt`, up to 999,999,999,999. So
    no name is used twice, and the order of names is the order of acceptance.
 8. A start that's stopped by damage leaves the log as it is.
@@ -47,7 +48,7 @@ loses what it has synced. README.md's limits say which damage goes unnoticed.
 - Lowering `--max-senders` forgets nobody. It only keeps out new senders that have no key.
 - A batch never replaces a file in the outbox. Readings wait until that file is removed, and the
   log says so.
-- The outbox's folder is only created at a start. If it's removed, readings wait until it's back.
+- A batch's file is made in the data folder, so it doesn't inherit the outbox's group or ACL.
 - A shutdown waits up to 5 s for the disk, so as to answer the readings that it has taken in.
 - If readings can't be passed on at a shutdown, it still exits with 0, and the next start does it.
 - While readings are being turned away, the log says why at most once a minute.

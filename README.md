@@ -146,6 +146,10 @@ expect that, and drop repeats by their sender and number.
   forgotten. Numbers don't wrap, so one whose highest is 18446744073709551615 needs a new id anyway.
 - The data has to be on a local disk, and never on NFS, where a kill during a rename can pass a
   batch on twice.
+- **The outbox has to be on the same file system as the rest of the data,** and not a mount of its
+  own. Otherwise readings wait, and the log says why. That file system has to keep a move between
+  folders whole through a power failure, as journaling ones such as ext4 and XFS do. On any other, a
+  power failure just as a batch appears can lose it or pass it on twice.
 - The disk has to keep what it has synced. Damage normally stops the start, but some goes unnoticed,
   and then numbers can be accepted again, readings lost or passed on twice, and a sender's signing
   or its highest forgotten:
@@ -208,8 +212,12 @@ about 145 MB more. While the disk is failing, a replay may get no reply either.
 Each second, new readings are passed on as a file, which is named by its batch's number in twelve
 digits, starting with `data/outbox/000000000001.txt`. It has a line for each, in the order that they
 were accepted: the sender, the number, and the payload in hex. A file appears whole, and only once.
-Read the `.txt` files in order of name and remove them, since the server never does, and leave
-hidden files alone. Sync the folder after a removal, if that has to outlast a power failure.
+Read the `.txt` files in order of name and remove them, since the server never does. Sync the folder
+after a removal, if that has to outlast a power failure.
+
+You may remove or replace the outbox's folder at any time. Readings that haven't appeared yet wait
+until it's back, or until a start makes it again, and those that have don't come again. Leave the
+rest of the data folder alone, including any file such as `1.draft`, which is a batch on its way.
 
 ## What's proved
 **Windows**
@@ -253,13 +261,12 @@ hidden files alone. Sync the folder after a removal, if that has to outlast a po
 
 **The outbox**
 - Each accepted reading joins the queue for the outbox once, with its payload.
-- Readings leave the queue only once they're saved as a draft, which is a hidden file in the outbox.
-  It has just their lines, in the order that they were accepted.
-- The log then notes the draft, and it's never saved again. It's renamed into view only once that
-  note is on disk.
-- The next draft isn't begun until the last has been renamed or is missing. **A missing draft is
-  taken as passed on,** so removing or replacing the outbox's folder can lose a batch, with no
-  warning. That each reading is passed on exactly once is only tested.
+- Readings leave the queue only once they're saved as a draft, which is a file in the data folder,
+  outside the outbox. It has just their lines, in the order that they were accepted.
+- The log then notes the draft, and it's never saved again. It's moved into the outbox only once
+  that note is on disk.
+- The next draft isn't begun until the last has appeared or is gone from the data folder. One that's
+  gone is taken as passed on. That each reading is passed on exactly once is only tested.
 - Each batch's number is one more than the last in the log, and its draft is only ever renamed to
   that number, padded with zeros to twelve digits, and `.txt`. Up to 999,999,999,999, those names
   all differ, and sort in the order of their numbers.
@@ -286,7 +293,8 @@ hidden files alone. Sync the folder after a removal, if that has to outlast a po
   in the outbox. It's one of the options in that comparison. The simulations check that a highest
   that was told stays accepted, and the built server tells a million senders theirs after a kill.
 - That the steps of a batch add up to each reading being passed on exactly once and in order,
-  through crashes, in those same tests.
+  through crashes, in those same tests. Others remove, move and block the outbox at random among
+  readings and restarts, and remove it after a failure at each step of a batch.
 - That batches keep coming, and that the running server's names go on through a restart.
 - That each datagram is taken from the socket whole, once, and along with its own address.
 - That checkpoints are made, that saved records keep their meaning, and that a million senders fit,

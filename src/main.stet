@@ -63,11 +63,13 @@ fn serve(address: net.Address, data: Path, tells_highest: Bool) {
   tasks.cancel_when(
     () => ingest.serve(socket, tells_highest),
     () => {
-      tasks.cancel_when(() => outbox.run(outbox_folder), () => { _ = Signal.wait_for_term() })
+      tasks.cancel_when(() => outbox.run(data, outbox_folder), () => { _ = Signal.wait_for_term() })
     },
   )
 
-  outbox.pass_on(outbox_folder) catch e { Log.line("readings will wait for the next start: {e}") }
+  outbox.pass_on(data, outbox_folder) catch e {
+    Log.line("readings will wait for the next start: {e}")
+  }
 }
 
 // The exit code is 2 for a bad option or key file, 3 if the data is in use, 4 if it's damaged, and

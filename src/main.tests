@@ -213,6 +213,18 @@ test "a shutdown passes on what was waiting" {
   })
 }
 
+test "wherever a shutdown comes, a batch that has appeared outlasts a power failure" {
+  stop_after = 50ms * each(0..40)
+  with_server(() => {
+    expect send(7, 1, "a") == "ACK1"
+    set_disk_fault(:slow(100ms))
+    wait(stop_after)
+    send_sigterm()
+    power_loss()
+    expect read_file(batch_path(1)) == "7 1 61\n"
+  })
+}
+
 test "a file that's in a batch's way is kept, and the readings wait through a checkpoint" {
   with_server(() => {
     since = checkpoint()

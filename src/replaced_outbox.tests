@@ -1,10 +1,11 @@
 // The outbox's folder is its reader's, who may remove or replace it at any time.
+import file_details
 import io
 import server/scenarios {
-  kill, main_host, power_loss, program_is_running, remove_file, send_sigterm, start, wait,
-  write_file,
+  checkpoint, kill, main_host, power_loss, program_is_running, remove_file, send_sigterm, start,
+  wait, write_file,
 }
-import ./helpers { batch_path, flags, read_outbox, send }
+import ./helpers { batch_path, flags, read_outbox, send, take_outbox }
 import ./main
 
 with scenarios
@@ -58,6 +59,34 @@ test "a batch that has appeared doesn't come again in a new outbox" {
     expect send(7, 2, "b") == "ACK1"
     wait(3s)
     expect read_outbox() == [("000000000002.txt", "7 2 62\n")]
+  })
+}
+
+test "while the outbox is missing, the log names it" {
+  with_server(() => {
+    since = checkpoint()
+    remove_outbox()
+    expect send(7, 1) == "ACK1"
+    wait(3s)
+    expect since.was_logged(`can't pass readings on: "data/outbox": no such file or folder`)
+  })
+}
+
+test "a batch that a power failure left under both names doesn't come again" {
+  with_server(() => {
+    write_file(batch_path(1), "")
+    expect send(7, 1, "a") == "ACK1"
+    send_sigterm()
+    remove_file(batch_path(1))
+    main_host().run_function(
+      () => file_details.make_hard_link("data/1.draft", "data/outbox/000000000001.txt")
+    )
+
+    start([])
+    wait(2s)
+    expect take_outbox() == ["7 1 61"]
+    wait(2s)
+    expect take_outbox().is_empty()
   })
 }
 
