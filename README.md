@@ -139,6 +139,9 @@ expect that, and drop repeats by their sender and number.
   believed unless its sender has a key or has signed before. One forged number far ahead makes that
   sender's real numbers too old for good, a forged `ACK1` makes it drop a reading, and a few seconds
   of made-up ids use up the room for senders with no key for good.
+- Earlier releases kept a waiting batch as a hidden file in the outbox, so leave that folder in place
+  until this one has started once. To go back to one, first stop the server with nothing waiting,
+  and remove `started`. Otherwise a batch can be lost, then or at the next upgrade.
 - Once a signed reading has been accepted, a release from before signing takes the data for damaged.
 - The HMAC comes from Stet's `sha256`, which is marked as experimental, since no cryptographer has
   read it.
@@ -295,6 +298,7 @@ rest of the data folder alone, including any file such as `1.draft`, which is a 
 - That the steps of a batch add up to each reading being passed on exactly once and in order,
   through crashes, in those same tests. Others remove, move and block the outbox at random among
   readings and restarts, and remove it after a failure at each step of a batch.
+- That a first start takes over a draft that an earlier release left in the outbox.
 - That batches keep coming, and that the running server's names go on through a restart.
 - That each datagram is taken from the socket whole, once, and along with its own address.
 - That checkpoints are made, that saved records keep their meaning, and that a million senders fit,

@@ -133,7 +133,7 @@ pub fn mark_started(folder: Path) {
   io.save(mark_path(folder), "")
 }
 
-fn is_marked_started(folder: Path) -> Bool { io.exists(mark_path(folder)) }
+pub fn is_marked_started(folder: Path) -> Bool { io.exists(mark_path(folder)) }
 
 fn mark_path(folder: Path) -> Path { "{folder}/started" }
 

@@ -37,6 +37,7 @@ claim never uses files except [
   journal.mark_started,
   journal.run_writer,
   io.make_folders,
+  outbox.take_over_drafts,
   outbox.pass_on,
 ]
 
@@ -57,6 +58,7 @@ fn serve(address: net.Address, data: Path, tells_highest: Bool) {
 
   outbox_folder: Path = "{data}/outbox"
   io.make_folders(outbox_folder)
+  if not journal.is_marked_started(data) { outbox.take_over_drafts(data, outbox_folder) }
   journal.mark_started(data)
   socket = net.listen_udp(address.host, address.port)
   Console.line("listening on {address}")

@@ -91,6 +91,18 @@ pub fn pass_on(data: Path, folder: Path) {
   publish(data, folder, batch.number)
 }
 
+// Earlier releases kept their drafts in the outbox, as hidden files. This moves out the one that
+// the log knows of, and removes any that it doesn't. Only call it until the data folder is marked,
+// since an outbox that's put back later could have a draft of a batch that has appeared since.
+pub fn take_over_drafts(data: Path, folder: Path) {
+  number = Journal.batch_count()
+  noted = file_in(folder, ".{number}.draft")
+  if io.exists(noted) { io.rename(noted, draft_path(data, number)) }
+
+  // This syncs the outbox too, in case that release was killed just after a batch had appeared.
+  io.remove(file_in(folder, ".{number + 1}.draft"))
+}
+
 fn publish(data: Path, folder: Path, number: Size) {
   claim never uses files except [files.read, wal.Wal, io.rename_new, io.sync, io.remove]
 

@@ -1,25 +1,30 @@
 // The outbox's folder is its reader's, who may remove or replace it at any time.
+import bytes
 import file_details
 import io
+import sim
 import server/scenarios {
   checkpoint, kill, main_host, power_loss, program_is_running, remove_file, send_sigterm, start,
   wait, write_file,
 }
-import ./helpers { batch_path, flags, read_outbox, send, take_outbox }
+import ./helpers { batch_path, flags, read_outbox, send, take_outbox, write_log }
 import ./main
+import ./protocol { Reading }
+import ./state { Record }
 
 with scenarios
 
 fn with_server(scene: fn()) { scenarios.run(main.main, settings: flags, scene) }
 
+// Like `rm` and `mv`, these don't sync.
 fn remove_outbox() {
-  main_host().run_function(() => io.remove_tree("data/outbox"))
+  main_host().run_function(() => io.remove_tree("data/outbox", durable: false))
 }
 
 fn move_outbox() {
   main_host().run_function(() => {
-    io.remove_tree("old")
-    if io.exists("data/outbox") { io.rename("data/outbox", "old") }
+    io.remove_tree("old", durable: false)
+    if io.exists("data/outbox") { io.rename("data/outbox", "old", durable: false) }
   })
 }
 
@@ -122,6 +127,9 @@ type Step =
 type Steps = List<Step> where it.size <= 24
 
 test "whatever is done to the outbox, each reading appears once and in order" (steps: Steps) {
+  // With no delays, a batch can't appear between the reader's last look and its removing the
+  // folder.
+  sim.set_max_delay(0ms)
   with_server(() => {
     var reader = Reader {}, acknowledged = List<Text>()
     for at, step in steps {
@@ -171,5 +179,72 @@ test "wherever passing a batch on fails, it appears once though the outbox is th
     power_loss()
     reader.take_files()
     expect reader.lines == ["7 1 ", "7 2 "]
+  })
+}
+
+// ## Data from an earlier release, which kept its drafts in the outbox
+
+const both_batches: List<(Text, Text)> = [
+  ("000000000001.txt", "7 1 61\n"),
+  ("000000000002.txt", "7 2 62\n"),
+]
+
+// Number 1 is in a draft that the log knows of, and number 2 is waiting.
+fn with_earlier_data(scene: fn()) {
+  scenarios.run(main.main, autostart: false, settings: flags, () => {
+    write_log([
+      bytes.encode(Record.accepted(Reading { sender: 7, number: 1, payload: "a" })),
+      bytes.encode(Record.drafted(1)),
+      bytes.encode(Record.accepted(Reading { sender: 7, number: 2, payload: "b" })),
+    ])
+
+    write_file("data/outbox/.1.draft", "7 1 61\n")
+    scene()
+  })
+}
+
+test "its draft is passed on, even if the outbox is replaced after the first start" {
+  with_earlier_data(() => {
+    is_replaced = each(false, true)
+    if is_replaced { write_file(batch_path(1), "") }
+    start([])
+    if is_replaced {
+      remove_outbox()
+      make_outbox()
+    }
+
+    wait(3s)
+    expect read_outbox() == both_batches
+  })
+}
+
+test "its draft is passed on once, whatever fails in the first start" {
+  with_earlier_data(() => {
+    simulate(() => {
+      start([])
+      wait(3s)
+    })
+
+    power_loss()
+    start([])
+    wait(3s)
+    var reader = Reader {}
+    reader.take_files()
+    expect reader.lines == ["7 1 61", "7 2 62"]
+  })
+}
+
+test "a draft that its log doesn't know of is never passed on, even if it's put back later" {
+  with_earlier_data(() => {
+    remove_file("data/outbox/.1.draft")
+    write_file("data/outbox/.2.draft", "7 2 62\n")
+    start([])
+    wait(3s)
+    expect read_outbox() == both_batches[1..] and take_outbox() == ["7 2 62"]
+
+    write_file("data/outbox/.2.draft", "7 2 62\n")
+    start([])
+    wait(3s)
+    expect take_outbox().is_empty()
   })
 }
