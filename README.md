@@ -139,9 +139,9 @@ expect that, and drop repeats by their sender and number.
   believed unless its sender has a key or has signed before. One forged number far ahead makes that
   sender's real numbers too old for good, a forged `ACK1` makes it drop a reading, and a few seconds
   of made-up ids use up the room for senders with no key for good.
-- Earlier releases kept a waiting batch as a hidden file in the outbox, so leave that folder in place
-  until this one has started once. To go back to one, first stop the server with nothing waiting,
-  and remove `started`. Otherwise a batch can be lost, then or at the next upgrade.
+- Earlier releases kept a waiting batch as a hidden file in the outbox, so leave that folder in
+  place until this one has started once. To go back to one, first stop the server with nothing
+  waiting, and remove `started`. Otherwise a batch can be lost, then or at the next upgrade.
 - Once a signed reading has been accepted, a release from before signing takes the data for damaged.
 - The HMAC comes from Stet's `sha256`, which is marked as experimental, since no cryptographer has
   read it.
@@ -248,6 +248,8 @@ rest of the data folder alone, including any file such as `1.draft`, which is a 
   sender's highest is lower than it was at any sync.
 - A restart has just the highest numbers and waiting readings that its records give. Wherever a
   crash cut the log short, the records that are left can all be replayed.
+- The server listens only after the step that leaves the file `started`, which isn't made until the
+  log has a record on disk. That a start then notices a lost log is only tested.
 
 **Replies**
 - No reply is sent until the log says that everything accepted so far is on disk. Then each reply is
