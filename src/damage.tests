@@ -4,7 +4,7 @@ import server/scenarios {
   CommandResult, kill, power_loss, read_file_bytes, remove_file, run_command, send_sigterm, start,
   start_command, wait, write_file,
 }
-import ./helpers { expect_damage_report, flags, log_paths, send, write_log }
+import ./helpers { expect_damage_report, flags, log_paths, send, take_outbox, write_log }
 import ./main
 import ./protocol { Reading }
 import ./state { Record }
@@ -65,6 +65,40 @@ test "a log that's cut short, emptied or removed after a shutdown stops the star
       else => remove_file(path)
     }
 
+    expect_refusal_to_start()
+  })
+}
+
+test "without log.end, a log that was cut short starts, and forgets what came after the cut" {
+  scenarios.run(main.main, settings: flags, () => {
+    expect send(7, 1, "first") == "ACK1" and send(7, 2, "second") == "ACK1"
+    send_sigterm()
+    expect take_outbox().size == 2
+
+    (path, whole, at) = find_in_log("second")
+    write_file(path, whole[..at])
+    expect_refusal_to_start()
+
+    remove_file("data/log.end")
+    start([])
+    expect send(7, 1) == "DUP1" and send(7, 2) == "ACK1"
+  })
+}
+
+test "removing log.end doesn't rescue a log that was cut inside its checkpoint" {
+  scenarios.run(main.main, settings: flags, () => {
+    for sender in u64(0)..2000 { expect send(sender, 1) == "ACK1" }
+
+    // These make the log long enough for a checkpoint.
+    payload = List.filled(60_000, u8(0))
+    for number in u64(2)..82 { expect send(0, number, payload) == "ACK1" }
+    wait(3s)
+    send_sigterm()
+
+    logs = log_paths.map(path => read_file_bytes(path) else panic("the server made it"))
+    larger = if logs[0].size > logs[1].size { 0 } else { 1 }
+    write_file(log_paths[larger], logs[larger][..50_000])
+    remove_file("data/log.end")
     expect_refusal_to_start()
   })
 }
@@ -163,5 +197,20 @@ test "a bad option stops the start with 2, and data that's in use with 3" {
     expect second.exit_code == 3
     expect second.stderr == "error: another process is using the journal: busy\n"
     expect send(7, 1) == "ACK1"
+  })
+}
+
+test "an address that's in use stops the start with 1, and leaves its folder fit for another" {
+  scenarios.run(main.main, settings: flags, () => {
+    second = run_command("--listen 127.0.0.1:8090 --data other")
+    expect second.exit_code == 1 and second.stdout.is_empty()
+    expect send(7, 1) == "ACK1"
+
+    _moved = start_command("--listen 127.0.0.1:8091 --data other")
+    wait(1s)
+    scenarios.udp_connect_to("other radio", 8091)
+    id_and_number = concat([u64(7).be_bytes(), u64(1).be_bytes()])
+    expect scenarios.write_bytes("other radio", concat(["TLM1", id_and_number]), 500ms).bytes()
+      == concat(["ACK1", id_and_number])
   })
 }

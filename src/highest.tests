@@ -112,6 +112,20 @@ test "a sensor with short readings finds its place by padding the one that was d
   })
 }
 
+test "a rebooted sensor's new reading is dropped if an old one with its number arrives late" {
+  with_telling_server(none, () => {
+    start_with(none, ["--tell-highest", "--tell-highest"])  // A switch may be repeated.
+    expect ask(none, 7, 0, "old 0000") == ("ACK1", none)
+    expect ask(none, 7, 600, "old 0600") == ("ACK1", none)
+    expect ask(none, 7, 0, "new read") == ("DUP1", 600)
+    expect ask(none, 7, 601, "old 0601") == ("ACK1", none)
+    expect ask(none, 7, 601, "new read") == ("DUP1", 601)
+    wait(2s)
+    expect take_outbox()
+      == [0, 600, 601].map(number => "7 {number} {codec.hex("old {number.zero_pad(4)}")}")
+  })
+}
+
 test "a highest isn't told before it's synced" {
   with_telling_server(none, () => {
     expect unsigned(7, 1) == ("ACK1", none)

@@ -28,6 +28,16 @@ test "a late reading is accepted until it's 1024 behind" {
   })
 }
 
+test "a live reading that's sent before a long backfill makes most of it too old" {
+  with_server(() => {
+    expect send(7, 3600) == "ACK1"
+    for number in u64(0)..=2576 { expect send(7, number) == "OLD1" }
+    for number in u64(2577)..=3599 { expect send(7, number) == "ACK1" }
+    wait(2s)
+    expect take_outbox() == ["7 3600 "] + List.filled_by(1023, at => "7 {2577 + at} ")
+  })
+}
+
 test "each sender has its own window" {
   with_server(() => {
     expect send(7, 5000) == "ACK1"

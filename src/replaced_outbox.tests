@@ -77,6 +77,21 @@ test "while the outbox is missing, the log names it" {
   })
 }
 
+test "a shutdown is clean without the outbox, and the next start makes it and catches up" {
+  with_server(() => {
+    since = checkpoint()
+    remove_outbox()
+    expect send(7, 1, "a") == "ACK1"
+    send_sigterm()
+    expect since.exit_codes() == [0] and since.was_logged("readings will wait for the next start")
+    expect not main_host().edit_disk(disk => disk.is_folder("data/outbox"))
+
+    start([])
+    wait(3s)
+    expect read_outbox() == [("000000000001.txt", "7 1 61\n")]
+  })
+}
+
 test "a batch that a power failure left under both names doesn't come again" {
   with_server(() => {
     write_file(batch_path(1), "")

@@ -190,6 +190,20 @@ test "a refusal is logged with its sender and its reason" {
   })
 }
 
+test "under --signed-only, a refusal gives the first reason that applies" {
+  with_keys("007 {key_a}", ["--signed-only"], () => {
+    with_key = checkpoint()
+    expect send_signed(key_a, 7, 1) == "ACK2" and send(7, 2) == ""
+    expect refusals_logged(with_key) is [line] and line.contains("its sender has a key")
+
+    start_with("", ["--signed-only"])
+    without_key = checkpoint()
+    expect send(7, 2) == ""
+    expect refusals_logged(without_key) is [line]
+      and line.contains("its sender has had a signed reading accepted")
+  })
+}
+
 test "a refusal is logged at once, even if it shares a slow sync, and a short TLM2 isn't one" {
   with_keys("7 {key_a}", () => {
     since = checkpoint()
