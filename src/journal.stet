@@ -3,13 +3,12 @@
 must only panic explicitly
 
 import bytes
-import error
-import io
 import system
 import server/config
 import server/wal
 import ./admission { Policy, Refusal }
 import ./history
+import ./log_files
 import ./protocol { Message, Reading, Verdict }
 import ./signing_key { Key }
 import ./state { Record, State }
@@ -58,8 +57,12 @@ pub data Answer {
 
 pub data Batch { number: Size, readings: List<Reading> }
 
-// Rebuilds the state from the log in `folder`.
-pub fn open(folder: Path, max_senders: Size, take policy: Policy) -> (wal.Writer, LoggedState) {
+// Rebuilds the state from the log in the data folder.
+pub fn open(
+  data_folder: Path,
+  max_senders: Size,
+  take policy: Policy,
+) -> (wal.Writer, LoggedState) {
   // The state has each record that was replayed, and nothing else.
   claim if succeeds {
     result.1.state.log.size == replay.calls.count(call => call.result == true)
@@ -70,90 +73,14 @@ pub fn open(folder: Path, max_senders: Size, take policy: Policy) -> (wal.Writer
     result.1.max_senders == max_senders and identical(result.1.policy, old policy)
   }
 
-  if has_lost_log(folder) { fail damage_report(folder) }
   var recovered = State.new()
-  log = open_log(folder, encoded => {
+  log = log_files.open(data_folder, encoded => {
     claim replay(_, encoded) returned result
 
     replay(edit recovered, encoded)
   })
 
   (log, LoggedState { state: recovered, max_senders, policy })
-}
-
-fn open_log(folder: Path, on_record: fn([u8]) -> Bool) -> wal.Writer {
-  // Damage always stops the start, and never in the library's words. Other failures keep theirs.
-  claim after wal.open failed problem {
-    fails reported
-      and if problem.cause is :damaged {
-        config.exit_error(code: 4) returned reported
-      } else {
-        reported == problem
-      }
-  }
-
-  // A file that can't be looked at is left for `wal.open` to report. But it wouldn't call a folder
-  // in a file's place damage.
-  paths = log_paths(folder)
-  if paths.any(path => is_folder(path) catch _ { false }) { fail damage_report(folder) }
-
-  missing = paths.filter(path => not (io.exists(path) catch _ { true }))
-  wal.open(folder, "log", on_record) catch e {
-    if e.cause is not :damaged { fail e }
-
-    // The library creates any file that's missing before it finds the damage.
-    for path in missing {
-      remove_if_empty(path) catch why { Log.line("an empty file was left behind: {why}") }
-    }
-
-    fail damage_report(folder)
-  }
-}
-
-fn log_paths(folder: Path) -> List<Path> { ["{folder}/log.0", "{folder}/log.1"] }
-
-// `wal.open` would take such a folder for a new one. An earlier release left no mark, but left
-// log.end if it was shut down.
-fn has_lost_log(folder: Path) -> Bool {
-  had_log = is_marked_started(folder) or io.exists("{folder}/log.end")
-  had_log and log_paths(folder).all(path => is_missing_or_empty(path))
-}
-
-// Leaves a file that outlasts the log, so that its loss is noticed.
-pub fn mark_started(folder: Path) {
-  // While a log has no records, `wal.open` may empty both its files to begin it again. A crash just
-  // then would look like their loss, so there's a record on disk before there's a mark.
-  claim before wal.last_seq { Journal.note_start returned _ }
-  claim before wal.wait_synced(position) { last wal.last_seq returned position }
-  claim before io.save { wal.wait_synced returned true }
-
-  if is_marked_started(folder) { return io.sync_parent(mark_path(folder)) }
-  Journal.note_start() catch e { fail io.error(folder, e) }
-  if not wal.wait_synced(wal.last_seq()) { fail error.other("the log can't be synced") }
-  io.save(mark_path(folder), "")
-}
-
-pub fn is_marked_started(folder: Path) -> Bool { io.exists(mark_path(folder)) }
-
-fn mark_path(folder: Path) -> Path { "{folder}/started" }
-
-fn is_missing_or_empty(path: Path) -> Bool {
-  found = io.stat(path) else return true
-  found.size == 0
-}
-
-fn is_folder(path: Path) -> Bool { io.stat(path)?.kind == :folder }
-
-fn remove_if_empty(path: Path) {
-  if io.stat(path)?.size == 0 { io.remove(path) }
-}
-
-// The library's own message advises restoring a backup, which would get numbers accepted twice.
-fn damage_report(folder: Path) -> error.Error {
-  var message: LogLine = "the data in {folder} is damaged. Keep that folder unchanged. "
-  message.add("Starting from an older copy or an empty folder can accept numbers again and pass ")
-  message.add("readings on twice. README.md says what you can do next.")
-  config.exit_error(4, message)
 }
 
 // Returns false if the log is damaged.

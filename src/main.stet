@@ -13,6 +13,7 @@ import ./ingest
 import ./journal { Journal }
 import ./keyring { Keyring }
 import ./outbox
+import ./start_mark
 import ./state
 
 // Nothing is sent but the replies that have waited for the disk.
@@ -25,7 +26,7 @@ claim never uses state.State.apply except [journal.LoggedState.commit, journal.o
 claim never uses wal.Checkpoint.put except [journal.LoggedState.dump]
 
 // Once the server has listened, its folder can be told from a new one.
-claim before net.listen_udp { journal.mark_started returned _ }
+claim before net.listen_udp { start_mark.leave returned _ }
 
 // Readings leave the backlog, and files are written, in no other way.
 claim never uses Journal.note_draft except [outbox.pass_on]
@@ -34,7 +35,7 @@ claim never uses files except [
   files.read,
   wal.Wal,
   journal.open,
-  journal.mark_started,
+  start_mark.leave,
   journal.run_writer,
   io.make_folders,
   outbox.take_over_drafts,
@@ -58,8 +59,8 @@ fn serve(address: net.Address, data: Path, tells_highest: Bool) {
 
   outbox_folder: Path = "{data}/outbox"
   io.make_folders(outbox_folder)
-  if not journal.is_marked_started(data) { outbox.take_over_drafts(data, outbox_folder) }
-  journal.mark_started(data)
+  if not start_mark.exists(data) { outbox.take_over_drafts(data, outbox_folder) }
+  start_mark.leave(data)
   socket = net.listen_udp(address.host, address.port)
   Console.line("listening on {address}")
   tasks.cancel_when(
