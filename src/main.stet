@@ -51,28 +51,50 @@ data Options is cli.Cli {
   tell_highest: Bool,             // give the sender's highest number in a DUP or OLD reply
 } where not signed_only or keys is not none, "--signed-only needs --keys"
 
-fn serve(address: net.Address, data: Path, tells_highest: Bool) {
+// Gets the data folder ready, and returns the outbox's path. The log's writer has to be running.
+fn prepare(data_folder: Path) -> Path {
   // The restart after a crash needs a checkpoint, or repeated crashes would keep growing the log.
   _ = tasks.within(10s, () => {
     while wal.is_checkpoint_due() and tasks.sleep(10ms) is :woke {}
   })
 
-  outbox_folder: Path = "{data}/outbox"
+  outbox_folder: Path = "{data_folder}/outbox"
   io.make_folders(outbox_folder)
-  if not start_mark.exists(data) { outbox.take_over_drafts(data, outbox_folder) }
-  start_mark.leave(data)
-  socket = net.listen_udp(address.host, address.port)
-  Console.line("listening on {address}")
+
+  // The mark comes after the old drafts are taken over, so that a crash can't skip that step. It's
+  // never done once there's a mark, since an outbox that's put back later could have the draft of a
+  // batch that has appeared since.
+  if not start_mark.exists(data_folder) { outbox.take_over_drafts(data_folder, outbox_folder) }
+  start_mark.leave(data_folder)
+  outbox_folder
+}
+
+// Answers sensors and passes their readings on, until the server is told to stop.
+fn serve(socket: net.Socket, data_folder: Path, outbox_folder: Path, tells_highest: Bool) {
   tasks.cancel_when(
     () => ingest.serve(socket, tells_highest),
     () => {
-      tasks.cancel_when(() => outbox.run(data, outbox_folder), () => { _ = Signal.wait_for_term() })
+      tasks.cancel_when(
+        () => outbox.run(data_folder, outbox_folder),
+        () => { _ = Signal.wait_for_term() },
+      )
     },
   )
+}
 
-  outbox.pass_on(data, outbox_folder) catch e {
+// The readings are safe in the log, so a failure here doesn't spoil the shutdown.
+fn pass_on_last_batch(data_folder: Path, outbox_folder: Path) {
+  outbox.pass_on(data_folder, outbox_folder) catch e {
     Log.line("readings will wait for the next start: {e}")
   }
+}
+
+fn run(address: net.Address, data_folder: Path, tells_highest: Bool) {
+  outbox_folder = prepare(data_folder)
+  socket = net.listen_udp(address.host, address.port)
+  Console.line("listening on {address}")
+  serve(socket, data_folder, outbox_folder, tells_highest)
+  pass_on_last_batch(data_folder, outbox_folder)
 }
 
 // The exit code is 2 for a bad option or key file, 3 if the data is in use, 4 if it's damaged, and
@@ -82,11 +104,14 @@ fn main() {
   keys = if options.keys is some(file) { keyring.load(file.path()) } else { Keyring.new() }
   policy = Policy { keyring: keys, is_signed_only: options.signed_only }
   _serving = serving.begin()
-  data = options.data.path()
-  (log, recovered) = journal.open(data, options.max_senders, policy)
+  data_folder = options.data.path()
+  (log, recovered) = journal.open(data_folder, options.max_senders, policy)
   with wal.Wal = take log {
     with Journal = take recovered {
-      tasks.cancel_when(() => serve(options.listen, data, options.tell_highest), journal.run_writer)
+      tasks.cancel_when(
+        () => run(options.listen, data_folder, options.tell_highest),
+        journal.run_writer,
+      )
     }
   }
 }

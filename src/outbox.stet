@@ -92,8 +92,7 @@ pub fn pass_on(data: Path, folder: Path) {
 }
 
 // Earlier releases kept their drafts in the outbox, as hidden files. This moves out the one that
-// the log knows of, and removes any that it doesn't. Only call it until the data folder is marked,
-// since an outbox that's put back later could have a draft of a batch that has appeared since.
+// the log knows of, and removes any that it doesn't. Only call it before there's a start mark.
 pub fn take_over_drafts(data: Path, folder: Path) {
   number = Journal.batch_count()
   noted = file_in(folder, ".{number}.draft")
