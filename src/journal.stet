@@ -3,6 +3,7 @@
 must only panic explicitly
 
 import bytes
+import error
 import system
 import server/config
 import server/wal
@@ -94,6 +95,11 @@ fn replay(edit state: State, encoded: [u8]) -> Bool {
   }
 
   state.apply(bytes.try_decode<Record>(encoded) else return false)
+}
+
+// Returns once every change so far is on disk.
+pub fn wait_until_synced() {
+  if not wal.wait_synced(wal.last_seq()) { fail error.other("the log can't be synced") }
 }
 
 // Syncs the log and keeps it short, until it's canceled.

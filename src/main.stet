@@ -12,7 +12,7 @@ import ./admission { Policy }
 import ./ingest
 import ./journal { Journal }
 import ./keyring { Keyring }
-import ./outbox
+import ./outbox { Outbox }
 import ./start_mark
 import ./state
 
@@ -29,7 +29,7 @@ claim never uses wal.Checkpoint.put except [journal.LoggedState.dump]
 claim before net.listen_udp { start_mark.leave returned _ }
 
 // Readings leave the backlog, and files are written, in no other way.
-claim never uses Journal.note_draft except [outbox.pass_on]
+claim never uses Journal.note_draft except [Outbox.pass_on]
 
 claim never uses files except [
   files.read,
@@ -38,8 +38,8 @@ claim never uses files except [
   start_mark.leave,
   journal.run_writer,
   io.make_folders,
-  outbox.take_over_drafts,
-  outbox.pass_on,
+  Outbox.take_over_drafts,
+  Outbox.pass_on,
 ]
 
 data Options is cli.Cli {
@@ -51,50 +51,42 @@ data Options is cli.Cli {
   tell_highest: Bool,             // give the sender's highest number in a DUP or OLD reply
 } where not signed_only or keys is not none, "--signed-only needs --keys"
 
-// Gets the data folder ready, and returns the outbox's path. The log's writer has to be running.
-fn prepare(data_folder: Path) -> Path {
+// Gets the data folder ready. The log's writer has to be running.
+fn prepare(data_folder: Path) -> Outbox {
   // The restart after a crash needs a checkpoint, or repeated crashes would keep growing the log.
   _ = tasks.within(10s, () => {
     while wal.is_checkpoint_due() and tasks.sleep(10ms) is :woke {}
   })
 
-  outbox_folder: Path = "{data_folder}/outbox"
-  io.make_folders(outbox_folder)
+  outbox = Outbox.open(data_folder)
 
   // The mark comes after the old drafts are taken over, so that a crash can't skip that step. It's
   // never done once there's a mark, since an outbox that's put back later could have the draft of a
   // batch that has appeared since.
-  if not start_mark.exists(data_folder) { outbox.take_over_drafts(data_folder, outbox_folder) }
+  if not start_mark.exists(data_folder) { outbox.take_over_drafts() }
   start_mark.leave(data_folder)
-  outbox_folder
+  outbox
 }
 
 // Answers sensors and passes their readings on, until the server is told to stop.
-fn serve(socket: net.Socket, data_folder: Path, outbox_folder: Path, tells_highest: Bool) {
+fn serve(socket: net.Socket, outbox: Outbox, tells_highest: Bool) {
   tasks.cancel_when(
     () => ingest.serve(socket, tells_highest),
-    () => {
-      tasks.cancel_when(
-        () => outbox.run(data_folder, outbox_folder),
-        () => { _ = Signal.wait_for_term() },
-      )
-    },
+    () => tasks.cancel_when(() => outbox.run(), () => { _ = Signal.wait_for_term() }),
   )
 }
 
 // The readings are safe in the log, so a failure here doesn't spoil the shutdown.
-fn pass_on_last_batch(data_folder: Path, outbox_folder: Path) {
-  outbox.pass_on(data_folder, outbox_folder) catch e {
-    Log.line("readings will wait for the next start: {e}")
-  }
+fn pass_on_last_batch(outbox: Outbox) {
+  outbox.pass_on() catch e { Log.line("readings will wait for the next start: {e}") }
 }
 
 fn run(address: net.Address, data_folder: Path, tells_highest: Bool) {
-  outbox_folder = prepare(data_folder)
+  outbox = prepare(data_folder)
   socket = net.listen_udp(address.host, address.port)
   Console.line("listening on {address}")
-  serve(socket, data_folder, outbox_folder, tells_highest)
-  pass_on_last_batch(data_folder, outbox_folder)
+  serve(socket, outbox, tells_highest)
+  pass_on_last_batch(outbox)
 }
 
 // The exit code is 2 for a bad option or key file, 3 if the data is in use, 4 if it's damaged, and

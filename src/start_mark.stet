@@ -4,7 +4,6 @@
 // - Any drafts that an earlier release kept in the outbox have been taken over.
 must only panic explicitly
 
-import error
 import io
 import server/wal
 import ./journal { Journal }
@@ -21,7 +20,7 @@ pub fn leave(data_folder: Path) {
 
   if exists(data_folder) { return io.sync_parent(path_in(data_folder)) }
   Journal.note_start() catch e { fail io.error(data_folder, e) }
-  if not wal.wait_synced(wal.last_seq()) { fail error.other("the log can't be synced") }
+  journal.wait_until_synced()
   io.save(path_in(data_folder), "")
 }
 
