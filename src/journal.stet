@@ -114,14 +114,18 @@ pub fn run_writer() {
   )
 }
 
-// If this fails, the reading wasn't accepted, and may be offered again.
+// Judges a reading, and logs it if it's accepted. If this fails, it wasn't, and may be offered
+// again. The claims are grouped by rule, and all but the last have their names in NOTES.md.
 pub fn LoggedState.offer(edit self, message: Message) -> Answer
     fails Refusal | NoRoom | system.FsError {
   spec reading = message.reading
-
-  // **Only its own sender.** A reading is refused just when the policy says so, even as a replay.
   spec is_allowed =
     (old @policy).allows(message, history.has_signed(old @state.log, reading.sender))
+  spec is_new = not (old @state).is_spent(reading.sender, reading.number)
+  spec is_known = (old @state).knows(reading.sender)
+  spec has_room = (old self).has_room_for(reading.sender)
+
+  // **Only its own sender.** A reading is refused just when the policy says so, even as a replay.
   claim (fails Refusal) == not is_allowed
   claim if succeeds { @policy.is_reply_key(message, result.key) }
 
@@ -130,78 +134,54 @@ pub fn LoggedState.offer(edit self, message: Message) -> Answer
     @policy.is_genuine(message) or (fails and identical(@state, old @state))
   }
 
-  // A reading is accepted only if its number wasn't spent, and only with a record in the log.
+  // **At most once.** The verdict is the one that the log calls for. Just a new number is accepted,
+  // and it's then spent.
   claim if succeeds {
-    (result.verdict is :accepted) == not (old @state).is_spent(reading.sender, reading.number)
+    result.verdict == history.verdict(old @state.log, reading.sender, reading.number)
+      and (result.verdict is :accepted) == is_new
       and @state.is_spent(reading.sender, reading.number)
   }
 
-  claim if succeeds and result.verdict is :accepted { wal.write returned _ }
-
-  // A replay or a failure changes nothing.
-  claim if fails or result.verdict is not :accepted { identical(@state, old @state) }
-
-  // The verdict is the one that the log calls for, and the whole reading goes into the log.
-  claim if succeeds {
-    result.verdict == history.verdict(old @state.log, reading.sender, reading.number)
-  }
-
+  // **No false replays.** No verdict changes, apart from those that accepting it has to change.
   claim if succeeds and result.verdict is :accepted {
-    @state.log
-      == old @state.log
-        + [if message.signature is none { :accepted(reading) } else { :accepted_signed(reading) }]
+    every sender: u64, number: u64 {
+      @state.verdict(sender, number) == verdict_after(old @state, reading, sender, number)
+    }
   }
 
-  // Just a reading that's dropped is given a highest, which is its own sender's in the log.
+  // **Passed on once.** An accepted reading goes whole into the log and the backlog. A replay or a
+  // failure changes nothing.
+  claim if succeeds and result.verdict is :accepted {
+    @state.log == old @state.log + [record_of(message)]
+      and @state.backlog == old @state.backlog + [reading]
+      and @state.batch_count == old @state.batch_count
+  } else {
+    identical(@state, old @state)
+  }
+
+  // **The true highest.** Just a reading that's dropped is given one, which is its own sender's in
+  // the log. A sensor that goes on from there has none of its new numbers taken for a replay.
   claim if succeeds {
     if result.highest is some(highest) {
-      result.verdict is not :accepted and history.highest(old @state.log, reading.sender) == highest
+      result.verdict is not :accepted
+        and history.highest(old @state.log, reading.sender) == highest
+        and every number: u64 {
+          if number > highest { not @state.is_spent(reading.sender, number) }
+        }
     } else {
       result.verdict is :accepted
     }
   }
 
-  // A sensor that goes on from there has none of its new numbers taken for a replay.
-  claim if succeeds and result.highest is some(highest) {
-    every number: u64 {
-      if number > highest { not @state.is_spent(reading.sender, number) }
-    }
-  }
-
-  // An accepted reading joins the backlog once, with its payload.
-  claim if succeeds and result.verdict is :accepted {
-    @state.backlog == old @state.backlog + [reading]
-  }
-
-  claim @state.batch_count == old @state.batch_count
-
-  // **No false replays.** It spends only its own number and those 1024 or more below it, and no
-  // other sender's verdicts change.
-  claim if succeeds and result.verdict is :accepted {
-    every sender: u64, number: u64 {
-      @state.verdict(sender, number)
-        == if sender == reading.sender and number == reading.number {
-          Verdict.duplicate
-        } else if sender == reading.sender and reading.number - number >= 1024 {
-          Verdict.too_old
-        } else {
-          (old @state).verdict(sender, number)
-        }
-    }
-  }
-
-  // Unless it's refused, a replay always gets its verdict. A new reading does if there's room and
-  // the log takes it.
+  // **Room.** Unless it's refused, a replay always gets its verdict. A new reading does just if
+  // there's room and the log takes it.
   claim if fails and is_allowed {
-    not (old @state).is_spent(reading.sender, reading.number)
+    is_new
       and (wal.write failed _
-        or not (old self).has_room_for(reading.sender)
-        or (not (old @state).knows(reading.sender) and config.has_memory_for_growth returned false))
-  }
-
-  claim if succeeds and result.verdict is :accepted {
-    (old self).has_room_for(reading.sender)
-      and ((old @state).knows(reading.sender) or config.has_memory_for_growth returned true)
+        or not has_room
+        or (not is_known and config.has_memory_for_growth returned false))
+  } else if succeeds and result.verdict is :accepted {
+    has_room and (is_known or config.has_memory_for_growth returned true)
   }
 
   sender = message.reading.sender
@@ -214,6 +194,22 @@ pub fn LoggedState.offer(edit self, message: Message) -> Answer
   @check_room_for(sender)
   @commit(if key is none { :accepted(message.reading) } else { :accepted_signed(message.reading) })
   Answer { verdict, key, highest: none }
+}
+
+// Accepting a reading spends only its own number and those 1024 or more below it, and only for its
+// own sender.
+spec fn verdict_after(earlier: State, accepted: Reading, sender: u64, number: u64) -> Verdict {
+  if sender == accepted.sender and number == accepted.number { return :duplicate }
+  if sender == accepted.sender and accepted.number - number >= 1024 { return :too_old }
+  earlier.verdict(sender, number)
+}
+
+spec fn record_of(message: Message) -> Record {
+  if message.signature is none {
+    :accepted(message.reading)
+  } else {
+    :accepted_signed(message.reading)
+  }
 }
 
 // The limits that README.md and NOTES.md give.
