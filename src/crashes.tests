@@ -3,8 +3,8 @@
 import tasks
 import server/scenarios { kill, power_loss, remove_file, send_sigterm, start, wait, write_file }
 import ./helpers {
-  Id, ask, batch_path, expected_highest, expected_tag, flags, key_a, key_b, send, send_signed,
-  start_with, take_outbox,
+  Id, ask, batch_path, expected_highest, expected_tag, flags, key_a, key_b, make_checkpoint, send,
+  send_signed, start_with, take_outbox,
 }
 import ./main
 
@@ -187,7 +187,7 @@ test "the same holds if it fails as it makes a checkpoint" {
     _ = try_sending(ids[1])
 
     simulate(() => {
-      wait(61m, jumps: 3)  // The log makes a checkpoint after an hour.
+      make_checkpoint()
       _ = try_sending(ids[2])
     })
 
@@ -235,7 +235,7 @@ test "whatever fails, a sender is shut out just if a signed reading of its was a
     start_with(signer_line)
     simulate(() => {
       _ = try_sending((signer, 1))
-      if has_checkpoint { wait(61m, jumps: 3) }
+      if has_checkpoint { make_checkpoint() }
     })
 
     power_loss()
@@ -268,7 +268,7 @@ test "whatever fails, a highest that was told stays accepted, and a restart's is
         () => try_asking(first),
       )
 
-      if has_checkpoint { wait(61m, jumps: 3) }
+      if has_checkpoint { make_checkpoint() }
       [during, try_asking(first)]
     })
 

@@ -1,10 +1,12 @@
 // A server that started on part of its data would accept old numbers again, so it has to refuse.
 import bytes
 import server/scenarios {
-  CommandResult, kill, power_loss, read_file_bytes, remove_file, run_command, send_sigterm, start,
-  start_command, wait, write_file,
+  CommandResult, read_file_bytes, remove_file, run_command, send_sigterm, start, start_command,
+  wait, write_file,
 }
-import ./helpers { expect_damage_report, flags, log_paths, send, take_outbox, write_log }
+import ./helpers {
+  Stop, expect_damage_report, flags, log_paths, make_checkpoint, send, stop, take_outbox, write_log,
+}
 import ./main
 import ./protocol { Reading }
 import ./state { Record }
@@ -38,7 +40,7 @@ fn expect_refusal_to_start() {
 test "a changed byte stops the start with 4, and the log is kept for repair" {
   scenarios.run(main.main, settings: flags, () => {
     expect send(7, 1, "first") == "ACK1" and send(7, 2, "second") == "ACK1"
-    if each(false, true) { kill() } else { send_sigterm() }
+    stop(each(:kill, :shutdown))
 
     (path, whole, at) = find_in_log("first")
     var changed = copy whole
@@ -106,7 +108,7 @@ test "removing log.end doesn't rescue a log that was cut inside its checkpoint" 
 test "a folder in place of either of the log's files stops the start with 4" {
   scenarios.run(main.main, settings: flags, () => {
     expect send(7, 1) == "ACK1"
-    if each(false, true) { kill() } else { send_sigterm() }
+    stop(each(:kill, :shutdown))
 
     // If the other file is missing, it has to stay so.
     at = each(0, 1)
@@ -118,7 +120,6 @@ test "a folder in place of either of the log's files stops the start with 4" {
   })
 }
 
-type Stop = kill | power_loss | shutdown
 type LogFile = first | second | end_note
 
 // Most of a small log's file is padding, and its records are in about this many bytes.
@@ -129,16 +130,12 @@ type Damage = flip(Place) | cut(Place) | replace(List<u8>) | remove
 type Runs = List<(Bool, Stop)> where 1 <= it.size <= 3
 
 fn make_history(runs: Runs) {
-  for at, (has_checkpoint, stop) in runs {
+  for at, (has_checkpoint, how) in runs {
     if at > 0 { start([]) }
     expect send(u64(at), 1) == "ACK1"
-    if has_checkpoint { wait(61m, jumps: 3) }
+    if has_checkpoint { make_checkpoint() }
     expect send(u64(at), 2) == "ACK1"
-    match stop {
-      :kill => kill()
-      :power_loss => power_loss()
-      :shutdown => send_sigterm()
-    }
+    stop(how)
   }
 }
 

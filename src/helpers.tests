@@ -3,8 +3,8 @@
 import codec
 import sha256
 import server/scenarios {
-  CommandResult, main_host, read_file, read_file_bytes, remove_file, start, udp_connect_to,
-  write_bytes, write_file,
+  CommandResult, kill, main_host, power_loss, read_file, read_file_bytes, remove_file, send_sigterm,
+  start, udp_connect_to, wait, write_bytes, write_file,
 }
 import server/wal
 
@@ -106,6 +106,19 @@ pub fn start_with(keys: Str?, options: [Str] = []) {
 
   start(arguments.map(argument => "{argument}"))
 }
+
+pub type Stop = kill | power_loss | shutdown
+
+pub fn stop(how: Stop) {
+  match how {
+    :kill => kill()
+    :power_loss => power_loss()
+    :shutdown => send_sigterm()
+  }
+}
+
+// The log makes a checkpoint after an hour. A test in main.tests checks that this is enough.
+pub fn make_checkpoint() { wait(61m, jumps: 3) }
 
 pub fn batch_path(number: Int) -> Text { "data/outbox/{number.zero_pad(12)}.txt" }
 

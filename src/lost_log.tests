@@ -4,7 +4,9 @@ import server/scenarios {
   Checkpoint, becomes_true, checkpoint, kill, main_host, power_loss, program_is_running,
   read_file_bytes, remove_file, run_command, send_sigterm, start, wait, write_file,
 }
-import ./helpers { expect_damage_report, flags, log_paths, send, take_outbox, write_log }
+import ./helpers {
+  Stop, expect_damage_report, flags, log_paths, make_checkpoint, send, stop, take_outbox, write_log,
+}
 import ./main
 import ./state { Record }
 
@@ -27,7 +29,7 @@ test "without its log files a used folder stops the start with 4, until they're 
     expect send(7, 1) == "ACK1"
     wait(2s)
     expect take_outbox() == ["7 1 "]
-    if each(false, true) { kill() } else { send_sigterm() }
+    stop(each(:kill, :shutdown))
 
     logs = log_paths.map(path => read_file_bytes(path) else panic("the server made it"))
     is_emptied = each(false, true)
@@ -64,7 +66,6 @@ test "an earlier release's folder that has lost its log is known by log.end" {
   })
 }
 
-type Stop = kill | power_loss | shutdown
 type Loss = removed | emptied
 
 // Each run may take in a reading, may make a checkpoint, and stops.
@@ -82,15 +83,11 @@ test "whatever a server did with a folder, losing both log files never makes it 
 ) {
   scenarios.run(main.main, autostart: false, settings: flags, () => {
     if is_from_earlier_release { write_log([bytes.encode(Record.batch_count(3))]) }
-    for at, (has_reading, has_checkpoint, stop) in runs {
+    for at, (has_reading, has_checkpoint, how) in runs {
       start([])
       if has_reading { expect send(7, u64(at)) == "ACK1" }
-      if has_checkpoint { wait(61m, jumps: 3) }
-      match stop {
-        :kill => kill()
-        :power_loss => power_loss()
-        :shutdown => send_sigterm()
-      }
+      if has_checkpoint { make_checkpoint() }
+      stop(how)
     }
 
     for at, path in log_paths { lose(path, losses[at]) }

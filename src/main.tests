@@ -5,7 +5,8 @@ import server/scenarios {
   write_file,
 }
 import ./helpers {
-  batch_path, exchange, flags, is_in_log, key_a, send, send_signed, start_with, take_outbox,
+  Stop, batch_path, exchange, flags, is_in_log, key_a, make_checkpoint, send, send_signed,
+  start_with, stop, take_outbox,
 }
 
 with scenarios
@@ -131,14 +132,9 @@ test "wherever a shutdown comes, just the readings that were acknowledged are pa
 test "every window outlasts a kill, a power failure and a shutdown" {
   with_server(() => {
     expect send(7, 2000) == "ACK1" and send(7, 977) == "ACK1" and send(8, 0) == "ACK1"
-    stop = each("kill", "power", "shutdown")
+    how = each(Stop.all)
     for _ in 0..2 {
-      match stop {
-        "kill" => kill()
-        "power" => power_loss()
-        else => send_sigterm()
-      }
-
+      stop(how)
       start([])
       expect send(7, 2000) == "DUP1" and send(7, 977) == "DUP1" and send(8, 0) == "DUP1"
       expect send(7, 976) == "OLD1"
@@ -152,7 +148,7 @@ test "a checkpoint keeps a window, and frees the log of what was passed on" {
   with_server(() => {
     expect send(7, 2000, "21.5C") == "ACK1" and send(7, 977) == "ACK1"
     expect is_in_log("21.5C")
-    wait(61m, jumps: 3)  // The crash scenes and the model rely on this being enough for one.
+    make_checkpoint()
     expect not is_in_log("21.5C")
 
     power_loss()
@@ -242,7 +238,8 @@ test "a file that's in a batch's way is kept, and the readings wait through a ch
     expect send(7, 1, "a") == "ACK1"
     wait(2s)
     expect send(7, 2, "b") == "ACK1"
-    wait(2h)
+    make_checkpoint()
+    wait(1h)  // However long it goes on failing, that's logged once.
     expect since.log_lines().count(line => line.contains("can't pass readings on")) == 1
 
     power_loss()
@@ -285,18 +282,19 @@ fn start_with_max_senders(limit: Int) {
 test "a lower limit on senders forgets nobody, and only keeps new ones out" {
   with_server(() => {
     for sender in 1..=3 { expect send(u64(sender), 1) == "ACK1" }
-    if each(false, true) { wait(2h) }  // The windows come back from records, or from a checkpoint.
+    if each(false, true) { make_checkpoint() }  // The windows come back from it, or from records.
     kill()
 
     // The second start shows what a checkpoint kept under the lower limit.
     for number in 2..=3 {
       start_with_max_senders(1)
       for sender in 1..=3 {
-        expect send(u64(sender), 1) == "DUP1" and send(u64(sender), u64(number)) == "ACK1"
+        expect send(u64(sender), 1) == "DUP1" and send(u64(sender), u64(number), "21.5C") == "ACK1"
       }
 
       expect send(4, 1) == ""
-      wait(2h)
+      make_checkpoint()
+      expect not is_in_log("21.5C")
       kill()
     }
 

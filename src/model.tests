@@ -1,8 +1,9 @@
 // Runs generated steps on the real server, and on a plain list of all that was accepted.
 import codec
-import server/scenarios { kill, power_loss, send_sigterm, start, wait }
+import server/scenarios { start, wait }
 import ./helpers {
-  Id, Told, ask, expected_highest, expected_tag, flags, key_a, key_b, send, start_with, take_outbox,
+  Id, Stop, Told, ask, expected_highest, expected_tag, flags, key_a, key_b, make_checkpoint, send,
+  start_with, stop, take_outbox,
 }
 import ./main
 
@@ -15,7 +16,8 @@ type HalfWindows = u64 where it < 6
 type Offset = u64 where it < 2
 type Arrival = (Sender, HalfWindows, Offset, u8)
 
-type Event = nothing | batch | checkpoint | kill | power_loss | shutdown
+type Pause = nothing | batch | checkpoint
+type Event = pause(Pause) | stop(Stop)
 
 // Some readings arrive, and then something happens to the server.
 type Arrivals = List<Arrival> where it.size <= 6
@@ -23,16 +25,12 @@ type Rounds = List<(Arrivals, Event)> where it.size <= 8
 
 fn cause(event: Event) {
   match event {
-    :nothing => {}
-    :batch => wait(1500ms)
-    :checkpoint => wait(61m, jumps: 3)
-    :kill => kill()
-    :power_loss => power_loss()
-    :shutdown => send_sigterm()
+    :pause(:nothing) => {}
+    :pause(:batch) => wait(1500ms)
+    :pause(:checkpoint) => make_checkpoint()
+    :stop(how) => stop(how)
   }
 }
-
-fn is_stop(event: Event) -> Bool { event is :kill | :power_loss | :shutdown }
 
 test "the replies and the outbox agree with a plain list" (rounds: Rounds, is_near_top: Bool) {
   lowest = if is_near_top { u64.max_value() - (5 * 512 + 1) } else { 0 }
@@ -50,7 +48,7 @@ test "the replies and the outbox agree with a plain list" (rounds: Rounds, is_ne
       }
 
       cause(event)
-      if is_stop(event) { start([]) }
+      if event is :stop(_) { start([]) }
       lines.extend(take_outbox())
     }
 
@@ -137,7 +135,7 @@ test "they agree too as senders gain, change and lose keys, and are told their h
           == model.receive(options, (sender, number), signed_with, payload)
       }
 
-      if has_checkpoint { cause(:checkpoint) }
+      if has_checkpoint { make_checkpoint() }
       cause(event)
       lines.extend(take_outbox())
     }

@@ -1,7 +1,7 @@
 // The outbox's names at batch numbers that the other scenes never reach.
 import bytes
-import server/scenarios { kill, power_loss, send_sigterm, start, wait }
-import ./helpers { flags, read_outbox, send, write_log }
+import server/scenarios { start, wait }
+import ./helpers { Stop, flags, make_checkpoint, read_outbox, send, stop, write_log }
 import ./main
 import ./state { Record }
 
@@ -34,13 +34,8 @@ test "over a thousand batches are all passed on, and their names keep them in or
 test "names go on past 32 bits, through a restart" {
   with_last_batch(4_294_967_295, () => {
     send_as_batch(1)
-    if each(false, true) { wait(61m, jumps: 3) }  // The count then comes back from a checkpoint.
-    match each("kill", "power", "shutdown") {
-      "kill" => kill()
-      "power" => power_loss()
-      else => send_sigterm()
-    }
-
+    if each(false, true) { make_checkpoint() }  // The count then comes back from a checkpoint.
+    stop(each(Stop.all))
     start([])
     send_as_batch(2)
     expect read_outbox() == [("004294967296.txt", "7 1 \n"), ("004294967297.txt", "7 2 \n")]

@@ -7,7 +7,9 @@ import server/scenarios {
   checkpoint, kill, main_host, power_loss, program_is_running, remove_file, send_sigterm, start,
   wait, write_file,
 }
-import ./helpers { batch_path, flags, read_outbox, send, take_outbox, write_log }
+import ./helpers {
+  Stop, batch_path, flags, make_checkpoint, read_outbox, send, stop, take_outbox, write_log,
+}
 import ./main
 import ./protocol { Reading }
 import ./state { Record }
@@ -125,20 +127,22 @@ fn Reader.take_files(edit self) {
   }
 }
 
-type Step =
-  | send_and_wait
-  | send
-  | checkpoint
-  | take_files
-  | block
-  | remove
-  | move_away
-  | make
-  | kill
-  | power_loss
-  | shutdown
-  | start
+// What the reader does once it has taken the files that are there.
+type Meddling = nothing | block | remove | move_away
 
+fn Reader.meddle(edit self, meddling: Meddling) {
+  @take_files()
+  match meddling {
+    :nothing => {}
+    :block => write_file(batch_path(@batch_count + 1), "")
+    :remove => remove_outbox()
+    :move_away => move_outbox()
+  }
+}
+
+// Each kind of step has three to five cases, so that all of them are drawn about as often.
+type Work = send | send_and_wait | checkpoint | make_outbox | start
+type Step = work(Work) | meddle(Meddling) | stop(Stop)
 type Steps = List<Step> where it.size <= 24
 
 test "whatever is done to the outbox, each reading appears once and in order" (steps: Steps) {
@@ -148,24 +152,18 @@ test "whatever is done to the outbox, each reading appears once and in order" (s
   with_server(() => {
     var reader = Reader {}, acknowledged = List<Text>()
     for at, step in steps {
-      if step is :take_files | :block | :remove | :move_away { reader.take_files() }
       match step {
-        :send | :send_and_wait => {
+        :work(:send) | :work(:send_and_wait) => {
           if not program_is_running() { start([]) }
           expect send(7, u64(at)) == "ACK1"
           acknowledged.push("7 {at} ")
-          if step is :send_and_wait { wait(1500ms) }
+          if step is :work(:send_and_wait) { wait(1500ms) }
         }
-        :checkpoint => wait(61m, jumps: 3)
-        :take_files => {}
-        :block => write_file(batch_path(reader.batch_count + 1), "")
-        :remove => remove_outbox()
-        :move_away => move_outbox()
-        :make => make_outbox()
-        :kill => if program_is_running() { kill() }
-        :power_loss => if program_is_running() { power_loss() }
-        :shutdown => if program_is_running() { send_sigterm() }
-        :start => start([])
+        :work(:checkpoint) => make_checkpoint()
+        :work(:make_outbox) => make_outbox()
+        :work(:start) => start([])
+        :meddle(meddling) => reader.meddle(meddling)
+        :stop(how) => if program_is_running() { stop(how) }
       }
     }
 

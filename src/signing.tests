@@ -5,8 +5,8 @@ import server/scenarios {
   Checkpoint, checkpoint, count_writes_containing, kill, send_sigterm, set_disk_fault, wait,
 }
 import ./helpers {
-  exchange, flags, is_in_log, key_a, key_b, send, send_signed, signed_reading, start_with,
-  take_outbox, write_log,
+  exchange, flags, is_in_log, key_a, key_b, make_checkpoint, send, send_signed, signed_reading,
+  start_with, take_outbox, write_log,
 }
 import ./main
 
@@ -72,7 +72,7 @@ fn shut_out() {
   kill()
   start_with(none)
   expect send(7, 5) == "" and send_signed(key_b, 7, 5) == ""
-  wait(61m, jumps: 3)
+  make_checkpoint()
   expect not is_in_log("21.5C")
   kill()
   start_with(none)
@@ -167,7 +167,7 @@ test "no key is ever written to the disk" {
   with_keys("7 {codec.hex(keys[0])} {codec.hex(keys[1])}", () => {
     before = keys.map(key => count_writes_containing(codec.hex(key)))
     for number, key in keys { expect send_signed(codec.hex(key), 7, u64(number)) == "ACK2" }
-    wait(61m, jumps: 3)
+    make_checkpoint()
     send_sigterm()
     expect keys.all(key => count_writes_containing(key) == 0)
     expect keys.map(key => count_writes_containing(codec.hex(key))) == before
