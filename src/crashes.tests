@@ -3,10 +3,9 @@
 import tasks
 import server/scenarios { kill, power_loss, remove_file, send_sigterm, start, wait, write_file }
 import ./helpers {
-  Id, ask, batch_path, expected_highest, expected_tag, flags, key_a, key_b, make_checkpoint, send,
-  send_signed, start_with, take_outbox,
+  Id, ask, batch_path, expected_highest, expected_tag, key_a, key_b, make_checkpoint, send,
+  send_signed, start_with, take_outbox, with_server,
 }
-import ./main
 
 // What the sensors and the reader have seen, which no crash of the server takes back.
 shared port Witness = Seen {
@@ -75,7 +74,7 @@ fn outbox_is_in_order() -> Bool {
 }
 
 fn with_watched_server(scene: fn()) {
-  scenarios.run(main.main, settings: flags, () => {
+  with_server(() => {
     always(nothing_is_accepted_twice, () => always(outbox_is_in_order, scene))
   })
 }

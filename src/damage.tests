@@ -5,7 +5,8 @@ import server/scenarios {
   wait, write_file,
 }
 import ./helpers {
-  Stop, expect_damage_report, flags, log_paths, make_checkpoint, send, stop, take_outbox, write_log,
+  Stop, expect_damage_report, expect_refusal_to_start, log_paths, make_checkpoint, send, stop,
+  take_outbox, with_server, with_stopped_server, write_log,
 }
 import ./main
 import ./protocol { Reading }
@@ -30,15 +31,8 @@ fn read_log(folder: Str) -> List<List<u8>?> {
   (log_names + ["log.torn"]).map(name => read_file_bytes("{folder}/{name}"))
 }
 
-fn expect_refusal_to_start() {
-  damaged = read_log("data")
-  expect_damage_report(run_command(flags.join(" ")), "data")
-  expect read_log("data") == damaged
-  expect send(7, 1) == ""
-}
-
 test "a changed byte stops the start with 4, and the log is kept for repair" {
-  scenarios.run(main.main, settings: flags, () => {
+  with_server(() => {
     expect send(7, 1, "first") == "ACK1" and send(7, 2, "second") == "ACK1"
     stop(each(:kill, :shutdown))
 
@@ -56,7 +50,7 @@ test "a changed byte stops the start with 4, and the log is kept for repair" {
 }
 
 test "a log that's cut short, emptied or removed after a shutdown stops the start with 4" {
-  scenarios.run(main.main, settings: flags, () => {
+  with_server(() => {
     expect send(7, 1, "first") == "ACK1"
     send_sigterm()
 
@@ -72,7 +66,7 @@ test "a log that's cut short, emptied or removed after a shutdown stops the star
 }
 
 test "without log.end, a log that was cut short starts, and forgets what came after the cut" {
-  scenarios.run(main.main, settings: flags, () => {
+  with_server(() => {
     expect send(7, 1, "first") == "ACK1" and send(7, 2, "second") == "ACK1"
     send_sigterm()
     expect take_outbox().size == 2
@@ -88,7 +82,7 @@ test "without log.end, a log that was cut short starts, and forgets what came af
 }
 
 test "removing log.end doesn't rescue a log that was cut inside its checkpoint" {
-  scenarios.run(main.main, settings: flags, () => {
+  with_server(() => {
     for sender in u64(0)..2000 { expect send(sender, 1) == "ACK1" }
 
     // These make the log long enough for a checkpoint.
@@ -106,7 +100,7 @@ test "removing log.end doesn't rescue a log that was cut inside its checkpoint" 
 }
 
 test "a folder in place of either of the log's files stops the start with 4" {
-  scenarios.run(main.main, settings: flags, () => {
+  with_server(() => {
     expect send(7, 1) == "ACK1"
     stop(each(:kill, :shutdown))
 
@@ -179,14 +173,14 @@ test "any damage that stops a start is reported, and left as it is" (
 test "a record that can't be read, or can't follow the others, is reported as damage" {
   accepted = bytes.encode(Record.accepted(Reading { sender: 7, number: 1, payload: [] }))
   wrong = each(copy "junk".bytes, accepted, bytes.encode(Record.drafted(2)))
-  scenarios.run(main.main, autostart: false, settings: flags, () => {
+  with_stopped_server(() => {
     write_log([accepted, wrong])
     expect_refusal_to_start()
   })
 }
 
 test "a bad option stops the start with 2, and data that's in use with 3" {
-  scenarios.run(main.main, settings: flags, () => {
+  with_server(() => {
     expect run_command("--data other").exit_code == 2
     expect run_command("--listen 127.0.0.1:8091 --data other --max-senders=-1").exit_code == 2
 
@@ -198,7 +192,7 @@ test "a bad option stops the start with 2, and data that's in use with 3" {
 }
 
 test "an address that's in use stops the start with 1, and leaves its folder fit for another" {
-  scenarios.run(main.main, settings: flags, () => {
+  with_server(() => {
     second = run_command("--listen 127.0.0.1:8090 --data other")
     expect second.exit_code == 1 and second.stdout.is_empty()
     expect send(7, 1) == "ACK1"

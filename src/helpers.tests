@@ -1,12 +1,13 @@
-// Plays the sensors and the outbox's reader in a scene, from README.md and with none of the
-// server's code.
+// Runs the real main in a scene, and plays its sensors, its operator and the outbox's reader. Those
+// follow README.md, and use none of the server's code.
 import codec
 import sha256
 import server/scenarios {
-  CommandResult, kill, main_host, power_loss, read_file, read_file_bytes, remove_file, send_sigterm,
-  start, udp_connect_to, wait, write_bytes, write_file,
+  CommandResult, kill, main_host, power_loss, read_file, read_file_bytes, remove_file, run_command,
+  send_sigterm, start, udp_connect_to, wait, write_bytes, write_file,
 }
 import server/wal
+import ./main
 
 pub const flags: [Str] = ["--listen", "127.0.0.1:8090", "--data", "data"]
 
@@ -14,6 +15,47 @@ pub const log_paths: [Str] = ["data/log.0", "data/log.1"]
 
 pub const key_a = "11".repeat(32)
 pub const key_b = "22".repeat(32)
+
+// ## Starting and stopping
+
+// Runs a scene on a new data folder, with the server started as `start_with` would.
+pub fn with_server(keys: Str? = none, options: [Str] = [], scene: fn()) {
+  files: List<(Str, [u8])> = if keys is some(lines) { [("keys.txt", lines)] } else { [] }
+  scenarios.run(main.main, settings: arguments_for(keys, options), files: files, scene)
+}
+
+// The scene starts the server itself. Then a simulation may pause it for longer than a sensor
+// waits.
+pub fn with_stopped_server(scene: fn()) {
+  scenarios.run(main.main, autostart: false, settings: flags, scene)
+}
+
+// Starts or restarts the server with just these options, and a key file unless `keys` is none.
+pub fn start_with(keys: Str?, options: [Str] = []) {
+  if keys is some(lines) { write_file("keys.txt", lines) }
+  start(arguments_for(keys, options).map(argument => "{argument}"))
+}
+
+fn arguments_for(keys: Str?, options: [Str]) -> List<Str> {
+  var arguments = flags + options
+  if keys is not none { arguments.extend(["--keys", "keys.txt"]) }
+  arguments
+}
+
+pub type Stop = kill | power_loss | shutdown
+
+pub fn stop(how: Stop) {
+  match how {
+    :kill => kill()
+    :power_loss => power_loss()
+    :shutdown => send_sigterm()
+  }
+}
+
+// The log makes a checkpoint after an hour. A test in main.tests checks that this is enough.
+pub fn make_checkpoint() { wait(61m, jumps: 3) }
+
+// ## Sensors
 
 // A sender and a number.
 pub type Id = (u64, u64)
@@ -42,14 +84,6 @@ pub fn exchange(link: Str, datagram: [u8]) -> List<u8> {
   write_bytes(link, datagram, 500ms).bytes()
 }
 
-// Sends a reading, and returns the tag of its reply, or "" if there's none.
-pub fn send(sender: u64, number: u64, payload: [u8] = [], link: Str = "radio") -> Text {
-  reply = exchange(link, concat([header("TLM1", sender, number), payload]))
-  tag = reply.first_items(4).utf8_lossy()
-  expect reply.is_empty() or reply == header(tag, sender, number)
-  tag
-}
-
 // Adds a signature, under a key that's given in hex.
 fn sign(key: Str, bytes: [u8]) -> List<u8> {
   concat([bytes, sha256.hmac_bytes(codec.from_hex(key) else panic("it's hex"), bytes)])
@@ -59,24 +93,11 @@ pub fn signed_reading(key: Str, sender: u64, number: u64, payload: [u8] = []) ->
   sign(key, concat([header("TLM2", sender, number), payload]))
 }
 
-// Like `send`, and expects any reply to be signed with the same key.
-pub fn send_signed(
-  key: Str,
-  sender: u64,
-  number: u64,
-  payload: [u8] = [],
-  link: Str = "radio",
-) -> Text {
-  reply = exchange(link, signed_reading(key, sender, number, payload))
-  tag = reply.first_items(4).utf8_lossy()
-  expect reply.is_empty() or reply == sign(key, header(tag, sender, number))
-  tag
-}
-
 // A reply's tag, or "" if there was none, and the highest number if it gave one.
 pub type Told = (Text, u64?)
 
-// Like `send`, or `send_signed` if there's a key, but the reply may give a highest.
+// Sends a reading, which is signed if there's a key. Any reply has to be for that reading, no
+// longer than it, and signed with the same key.
 pub fn ask(key: Str?, sender: u64, number: u64, payload: [u8], link: Str = "radio") -> Told {
   reading = if key is some(hex) {
     signed_reading(hex, sender, number, payload)
@@ -96,29 +117,27 @@ pub fn ask(key: Str?, sender: u64, number: u64, payload: [u8], link: Str = "radi
   (tag, highest)
 }
 
-// Starts or restarts the server with just these options, and a key file unless `keys` is none.
-pub fn start_with(keys: Str?, options: [Str] = []) {
-  var arguments = flags + options
-  if keys is some(lines) {
-    write_file("keys.txt", lines)
-    arguments.extend(["--keys", "keys.txt"])
-  }
-
-  start(arguments.map(argument => "{argument}"))
+// Like `ask`, where the reply mustn't give a highest. These return just its tag.
+pub fn send(sender: u64, number: u64, payload: [u8] = [], link: Str = "radio") -> Text {
+  tag_alone(ask(none, sender, number, payload, link))
 }
 
-pub type Stop = kill | power_loss | shutdown
-
-pub fn stop(how: Stop) {
-  match how {
-    :kill => kill()
-    :power_loss => power_loss()
-    :shutdown => send_sigterm()
-  }
+pub fn send_signed(
+  key: Str,
+  sender: u64,
+  number: u64,
+  payload: [u8] = [],
+  link: Str = "radio",
+) -> Text {
+  tag_alone(ask(key, sender, number, payload, link))
 }
 
-// The log makes a checkpoint after an hour. A test in main.tests checks that this is enough.
-pub fn make_checkpoint() { wait(61m, jumps: 3) }
+fn tag_alone(told: Told) -> Text {
+  expect told.1 is none
+  told.0
+}
+
+// ## The outbox
 
 pub fn batch_path(number: Int) -> Text { "data/outbox/{number.zero_pad(12)}.txt" }
 
@@ -145,6 +164,8 @@ pub fn read_outbox() -> List<(Text, Text)> {
   files
 }
 
+// ## The log, and damage to it
+
 pub fn is_in_log(payload: [u8]) -> Bool {
   log_paths.any(path => read_file_bytes(path) is some(contents) and contents.contains(payload))
 }
@@ -168,4 +189,18 @@ pub fn expect_damage_report(run: CommandResult, folder: Str) {
   ] {
     expect run.stderr.contains(words)
   }
+}
+
+fn read_data_folder() -> Map<Text, List<u8>> {
+  var files = main_host().edit_disk(disk => copy disk.files)
+  files.retain((path, _) => path.starts_with("data/"))
+  files
+}
+
+// A start has to report damage, change no file in the data folder, and answer no sensor.
+pub fn expect_refusal_to_start() {
+  damaged = read_data_folder()
+  expect_damage_report(run_command(flags.join(" ")), "data")
+  expect read_data_folder() == damaged
+  expect send(7, 1) == ""
 }

@@ -2,22 +2,15 @@
 import codec
 import tasks
 import server/scenarios { kill, power_loss, set_disk_fault, wait }
-import ./helpers { Told, ask, exchange, key_a, key_b, signed_reading, start_with, take_outbox }
-import ./main
+import ./helpers {
+  Told, ask, exchange, key_a, key_b, signed_reading, start_with, take_outbox, with_server,
+}
 
 with scenarios
 
 const payload = "21.5C 40%RH"
+const telling: [Str] = ["--tell-highest"]
 const top = u64.max_value()
-
-fn start_telling(keys: Str?) { start_with(keys, ["--tell-highest"]) }
-
-fn with_telling_server(keys: Str?, scene: fn()) {
-  scenarios.run(main.main, autostart: false, () => {
-    start_telling(keys)
-    scene()
-  })
-}
 
 fn unsigned(sender: u64, number: u64) -> Told { ask(none, sender, number, payload) }
 
@@ -65,7 +58,7 @@ fn tell_the_extremes() {
 // Case 5.
 fn tell_after_a_kill() {
   kill()
-  start_telling("9 {key_a} {key_b}")
+  start_with("9 {key_a} {key_b}", telling)
   expect unsigned(7, 0) == ("OLD1", 2001)
   expect signed(key_b, 9, 0) == ("OLD2", 5000)
   expect signed(key_b, 9, 5001) == ("ACK2", none)
@@ -79,7 +72,7 @@ fn stop_telling() {
 }
 
 test "a dropped reading is told its sender's highest, for as long as the option is given" {
-  with_telling_server("9 {key_a}", () => {
+  with_server("9 {key_a}", telling, () => {
     tell_a_duplicate()
     tell_as_the_window_slides()
     tell_a_signer()
@@ -91,7 +84,7 @@ test "a dropped reading is told its sender's highest, for as long as the option 
 
 test "a reading that's too short for the highest is answered without it" {
   (key, sender, digit): (Str?, u64, Str) = each((none, 7, "1"), (key_a, 9, "2"))
-  with_telling_server("9 {key_a}", () => {
+  with_server("9 {key_a}", telling, () => {
     expect ask(key, sender, 2000, payload) == ("ACK{digit}", none)
     for size in 0..=9 {
       highest: u64? = if size < 8 { none } else { 2000 }
@@ -102,7 +95,7 @@ test "a reading that's too short for the highest is answered without it" {
 }
 
 test "a sensor with short readings finds its place by padding the one that was dropped" {
-  with_telling_server(none, () => {
+  with_server(options: telling, () => {
     expect ask(none, 7, 0, "a") == ("ACK1", none) and ask(none, 7, 600, "b") == ("ACK1", none)
     expect ask(none, 7, 0, "c") == ("DUP1", none)
     expect ask(none, 7, 0, "c       ") == ("DUP1", 600)
@@ -113,8 +106,7 @@ test "a sensor with short readings finds its place by padding the one that was d
 }
 
 test "a rebooted sensor's new reading is dropped if an old one with its number arrives late" {
-  with_telling_server(none, () => {
-    start_with(none, ["--tell-highest", "--tell-highest"])  // A switch may be repeated.
+  with_server(options: telling + telling, () => {  // A switch may be repeated.
     expect ask(none, 7, 0, "old 0000") == ("ACK1", none)
     expect ask(none, 7, 600, "old 0600") == ("ACK1", none)
     expect ask(none, 7, 0, "new read") == ("DUP1", 600)
@@ -127,19 +119,19 @@ test "a rebooted sensor's new reading is dropped if an old one with its number a
 }
 
 test "a highest isn't told before it's synced" {
-  with_telling_server(none, () => {
+  with_server(options: telling, () => {
     expect unsigned(7, 1) == ("ACK1", none)
     set_disk_fault(:slow(5s))
     expect unsigned(7, 600) == ("", none) and unsigned(7, 1) == ("", none)
     power_loss()
     set_disk_fault(:ok)
-    start_telling(none)
+    start_with(none, telling)
     expect unsigned(7, 1) == ("DUP1", 1)
   })
 }
 
 test "copies that share a sync are each told the highest as it was when they were judged" {
-  with_telling_server(none, () => {
+  with_server(options: telling, () => {
     expect unsigned(7, 1) == ("ACK1", none)
 
     // The rest arrive during the first one's sync, and are then taken as one burst.

@@ -1,11 +1,8 @@
 // What a start does with its options and its key file.
 import server/scenarios { main_host, run_command, write_file }
-import ./helpers { key_a, key_b, send, send_signed, start_with }
-import ./main
+import ./helpers { key_a, key_b, send, send_signed, start_with, with_stopped_server }
 
 with scenarios
-
-fn with_stopped_server(scene: fn()) { scenarios.run(main.main, autostart: false, scene) }
 
 // Returns what the operator is told.
 fn expect_bad_start(options: Str) -> Text {

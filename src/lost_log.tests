@@ -1,31 +1,19 @@
 // A folder that has lost its whole log mustn't be taken for a new one, nor a new one for damaged.
 import bytes
 import server/scenarios {
-  Checkpoint, becomes_true, checkpoint, kill, main_host, power_loss, program_is_running,
-  read_file_bytes, remove_file, run_command, send_sigterm, start, wait, write_file,
+  Checkpoint, becomes_true, checkpoint, kill, power_loss, program_is_running, read_file_bytes,
+  remove_file, send_sigterm, start, wait, write_file,
 }
 import ./helpers {
-  Stop, expect_damage_report, flags, log_paths, make_checkpoint, send, stop, take_outbox, write_log,
+  Stop, expect_refusal_to_start, log_paths, make_checkpoint, send, stop, take_outbox, with_server,
+  with_stopped_server, write_log,
 }
-import ./main
 import ./state { Record }
 
 with scenarios
 
-fn all_files() -> Map<Text, List<u8>> {
-  var files = main_host().edit_disk(disk => copy disk.files)
-  files.retain((path, _) => path.starts_with("data/"))
-  files
-}
-
-fn expect_refusal_to_start() {
-  before = all_files()
-  expect_damage_report(run_command(flags.join(" ")), "data")
-  expect all_files() == before
-}
-
 test "without its log files a used folder stops the start with 4, until they're back" {
-  scenarios.run(main.main, settings: flags, () => {
+  with_server(() => {
     expect send(7, 1) == "ACK1"
     wait(2s)
     expect take_outbox() == ["7 1 "]
@@ -48,7 +36,7 @@ test "without its log files a used folder stops the start with 4, until they're 
 }
 
 test "a folder that's empty, or has only an outbox, is new" {
-  scenarios.run(main.main, autostart: false, settings: flags, () => {
+  with_stopped_server(() => {
     placeholder = each("data/placeholder", "data/outbox/placeholder")
     write_file(placeholder, "")
     remove_file(placeholder)
@@ -58,7 +46,7 @@ test "a folder that's empty, or has only an outbox, is new" {
 }
 
 test "an earlier release's folder that has lost its log is known by log.end" {
-  scenarios.run(main.main, settings: flags, () => {
+  with_server(() => {
     expect send(7, 1) == "ACK1"
     send_sigterm()
     for path in log_paths + ["data/started"] { remove_file(path) }
@@ -81,7 +69,7 @@ test "whatever a server did with a folder, losing both log files never makes it 
   losses: [Loss; 2],
   end_loss: Loss?,
 ) {
-  scenarios.run(main.main, autostart: false, settings: flags, () => {
+  with_stopped_server(() => {
     if is_from_earlier_release { write_log([bytes.encode(Record.batch_count(3))]) }
     for at, (has_reading, has_checkpoint, how) in runs {
       start([])
@@ -103,7 +91,7 @@ fn has_listened(since: Checkpoint) -> Bool {
 
 test "whatever fails in the first starts, the folder is sound, and is then known to be used" {
   is_lost = each(false, true)
-  scenarios.run(main.main, autostart: false, settings: flags, () => {
+  with_stopped_server(() => {
     since = checkpoint()
     simulate(() => {
       start([])

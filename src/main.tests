@@ -5,13 +5,11 @@ import server/scenarios {
   write_file,
 }
 import ./helpers {
-  Stop, batch_path, exchange, flags, is_in_log, key_a, make_checkpoint, send, send_signed,
-  start_with, stop, take_outbox,
+  Stop, batch_path, exchange, is_in_log, key_a, make_checkpoint, send, send_signed, start_with,
+  stop, take_outbox, with_server,
 }
 
 with scenarios
-
-fn with_server(scene: fn()) { scenarios.run(main, settings: flags, scene) }
 
 test "a reading is acknowledged, and its replays are dropped" {
   with_server(() => {
@@ -266,17 +264,13 @@ test "a shutdown is clean even if the outbox is blocked, and the next start catc
 }
 
 test "at the limit on senders, a new one is turned away and the known ones carry on" {
-  scenarios.run(main, settings: flags + ["--max-senders", "2"], () => {
+  with_server(options: ["--max-senders", "2"], () => {
     since = checkpoint()
     expect send(1, 1) == "ACK1" and send(2, 1) == "ACK1"
     expect send(3, 1) == "" and send(4, 1) == ""
     expect send(1, 2) == "ACK1" and send(2, 1) == "DUP1"
     expect since.log_lines().count(line => line.contains("as many senders")) == 1
   })
-}
-
-fn start_with_max_senders(limit: Int) {
-  start(flags.map(flag => "{flag}") + ["--max-senders", "{limit}"])
 }
 
 test "a lower limit on senders forgets nobody, and only keeps new ones out" {
@@ -287,7 +281,7 @@ test "a lower limit on senders forgets nobody, and only keeps new ones out" {
 
     // The second start shows what a checkpoint kept under the lower limit.
     for number in 2..=3 {
-      start_with_max_senders(1)
+      start_with(none, ["--max-senders", "1"])
       for sender in 1..=3 {
         expect send(u64(sender), 1) == "DUP1" and send(u64(sender), u64(number), "21.5C") == "ACK1"
       }
@@ -298,13 +292,13 @@ test "a lower limit on senders forgets nobody, and only keeps new ones out" {
       kill()
     }
 
-    start_with_max_senders(4)
+    start_with(none, ["--max-senders", "4"])
     expect send(4, 1) == "ACK1" and send(5, 1) == ""
   })
 }
 
 test "while readings are turned away, the log says why once a minute" {
-  scenarios.run(main, settings: flags + ["--max-senders", "0"], () => {
+  with_server(options: ["--max-senders", "0"], () => {
     since = checkpoint()
     for _ in 0..15 {
       expect send(7, 1) == ""

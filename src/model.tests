@@ -2,10 +2,9 @@
 import codec
 import server/scenarios { start, wait }
 import ./helpers {
-  Id, Stop, Told, ask, expected_highest, expected_tag, flags, key_a, key_b, make_checkpoint, send,
-  start_with, stop, take_outbox,
+  Id, Stop, Told, ask, expected_highest, expected_tag, key_a, key_b, make_checkpoint, send,
+  start_with, stop, take_outbox, with_server,
 }
-import ./main
 
 with scenarios
 
@@ -34,7 +33,7 @@ fn cause(event: Event) {
 
 test "the replies and the outbox agree with a plain list" (rounds: Rounds, is_near_top: Bool) {
   lowest = if is_near_top { u64.max_value() - (5 * 512 + 1) } else { 0 }
-  scenarios.run(main.main, settings: flags, () => {
+  with_server(() => {
     var accepted = List<Id>(), expected_lines = List<Text>(), lines = List<Text>()
     for (arrivals, event) in rounds {
       for (sender, half_windows, offset, payload) in arrivals {
@@ -124,7 +123,7 @@ fn Model.receive(edit self, options: Options, id: Id, signed_with: KeyName?, pay
 test "they agree too as senders gain, change and lose keys, and are told their highest" (
   runs: Runs,
 ) {
-  scenarios.run(main.main, settings: flags, () => {
+  with_server(() => {
     var model = Model {}, lines = List<Text>()
     for (options, arrivals, has_checkpoint, event) in runs {
       start_with_options(options)

@@ -1,8 +1,9 @@
 // The outbox's names at batch numbers that the other scenes never reach.
 import bytes
 import server/scenarios { start, wait }
-import ./helpers { Stop, flags, make_checkpoint, read_outbox, send, stop, write_log }
-import ./main
+import ./helpers {
+  Stop, make_checkpoint, read_outbox, send, stop, with_server, with_stopped_server, write_log,
+}
 import ./state { Record }
 
 with scenarios
@@ -13,7 +14,7 @@ fn send_as_batch(number: u64) {
 }
 
 fn with_last_batch(number: Size, scene: fn()) {
-  scenarios.run(main.main, autostart: false, settings: flags, () => {
+  with_stopped_server(() => {
     write_log([bytes.encode(Record.batch_count(number))])
     start([])
     scene()
@@ -21,7 +22,7 @@ fn with_last_batch(number: Size, scene: fn()) {
 }
 
 test "over a thousand batches are all passed on, and their names keep them in order" {
-  scenarios.run(main.main, settings: flags, () => {
+  with_server(() => {
     for number in u64(1)..=1003 { send_as_batch(number) }
 
     expect read_outbox() == List.filled_by(1003, at => {

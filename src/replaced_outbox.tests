@@ -8,15 +8,13 @@ import server/scenarios {
   wait, write_file,
 }
 import ./helpers {
-  Stop, batch_path, flags, make_checkpoint, read_outbox, send, stop, take_outbox, write_log,
+  Stop, batch_path, make_checkpoint, read_outbox, send, stop, take_outbox, with_server,
+  with_stopped_server, write_log,
 }
-import ./main
 import ./protocol { Reading }
 import ./state { Record }
 
 with scenarios
-
-fn with_server(scene: fn()) { scenarios.run(main.main, settings: flags, scene) }
 
 // Like `rm` and `mv`, these don't sync.
 fn remove_outbox() {
@@ -204,7 +202,7 @@ const both_batches: List<(Text, Text)> = [
 
 // Number 1 is in a draft that the log knows of, and number 2 is waiting.
 fn with_earlier_data(scene: fn()) {
-  scenarios.run(main.main, autostart: false, settings: flags, () => {
+  with_stopped_server(() => {
     write_log([
       bytes.encode(Record.accepted(Reading { sender: 7, number: 1, payload: "a" })),
       bytes.encode(Record.drafted(1)),

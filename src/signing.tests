@@ -5,19 +5,11 @@ import server/scenarios {
   Checkpoint, checkpoint, count_writes_containing, kill, send_sigterm, set_disk_fault, wait,
 }
 import ./helpers {
-  exchange, flags, is_in_log, key_a, key_b, make_checkpoint, send, send_signed, signed_reading,
-  start_with, take_outbox, write_log,
+  exchange, is_in_log, key_a, key_b, make_checkpoint, send, send_signed, signed_reading, start_with,
+  take_outbox, with_server, with_stopped_server, write_log,
 }
-import ./main
 
 with scenarios
-
-fn with_keys(keys: Str?, options: [Str] = [], scene: fn()) {
-  scenarios.run(main.main, autostart: false, () => {
-    start_with(keys, options)
-    scene()
-  })
-}
 
 fn from_hex(hex: Str) -> List<u8> { codec.from_hex(hex) else panic("it's hex") }
 
@@ -108,7 +100,7 @@ fn require_signing() {
 }
 
 test "sensors move to signing, change keys and are shut out, on one data folder" {
-  scenarios.run(main.main, autostart: false, () => {
+  with_stopped_server(() => {
     sign_after_old_data()
     refuse_forgeries()
     change_key()
@@ -120,7 +112,7 @@ test "sensors move to signing, change keys and are shut out, on one data folder"
 }
 
 test "a signed reading with any bit flipped gets no reply, and spends nothing" {
-  with_keys("6 {key_a}\n7 {key_a}", () => {
+  with_server("6 {key_a}\n7 {key_a}", () => {
     genuine = signed_reading(key_a, 7, 1, "a")
     for bit in 0..8 * genuine.size {
       var changed = copy genuine
@@ -135,7 +127,7 @@ test "a signed reading with any bit flipped gets no reply, and spends nothing" {
 }
 
 test "a signed reply isn't a reading, even with a reading's tag" {
-  with_keys("7 {key_a}", () => {
+  with_server("7 {key_a}", () => {
     reply = exchange("radio", signed_reading(key_a, 7, 1))
     expect reply.size == 52 and exchange("radio", reply).is_empty()
     expect exchange("radio", concat([each("TLM1", "TLM2"), reply[4..]])).is_empty()
@@ -143,10 +135,7 @@ test "a signed reply isn't a reading, even with a reading's tag" {
 }
 
 test "of copies that arrive together, one genuine one is accepted" {
-  // With `autostart: false`, a simulation may pause the server for longer than a sensor waits.
-  keys = "7 {key_a} {key_b}"
-  settings = flags + ["--keys", "keys.txt"]
-  scenarios.run(main.main, settings: settings, files: [("keys.txt", keys)], () => {
+  with_server("7 {key_a} {key_b}", () => {
     (unsigned, tags) = simulate(
       only: [],
       () => tasks.all(
@@ -164,7 +153,7 @@ test "of copies that arrive together, one genuine one is accepted" {
 test "no key is ever written to the disk" {
   // These keys' bytes are text, so that they can be looked for.
   keys: List<Text> = ["k".repeat(32), "q".repeat(32)]
-  with_keys("7 {codec.hex(keys[0])} {codec.hex(keys[1])}", () => {
+  with_server("7 {codec.hex(keys[0])} {codec.hex(keys[1])}", () => {
     before = keys.map(key => count_writes_containing(codec.hex(key)))
     for number, key in keys { expect send_signed(codec.hex(key), 7, u64(number)) == "ACK2" }
     make_checkpoint()
@@ -175,7 +164,7 @@ test "no key is ever written to the disk" {
 }
 
 test "a refusal is logged with its sender and its reason" {
-  with_keys("7 {key_a}\n8 {key_a}", () => {
+  with_server("7 {key_a}\n8 {key_a}", () => {
     expect send_signed(key_a, 7, 1) == "ACK2" and send_signed(key_a, 8, 1) == "ACK2"
     start_with("7 {key_a}")
     since = checkpoint()
@@ -191,7 +180,7 @@ test "a refusal is logged with its sender and its reason" {
 }
 
 test "under --signed-only, a refusal gives the first reason that applies" {
-  with_keys("007 {key_a}", ["--signed-only"], () => {
+  with_server("007 {key_a}", ["--signed-only"], () => {
     with_key = checkpoint()
     expect send_signed(key_a, 7, 1) == "ACK2" and send(7, 2) == ""
     expect refusals_logged(with_key) is [line] and line.contains("its sender has a key")
@@ -205,7 +194,7 @@ test "under --signed-only, a refusal gives the first reason that applies" {
 }
 
 test "a refusal is logged at once, even if it shares a slow sync, and a short TLM2 isn't one" {
-  with_keys("7 {key_a}", () => {
+  with_server("7 {key_a}", () => {
     since = checkpoint()
     expect exchange("radio", signed_reading(key_a, 7, 1)[..51]).is_empty()
     expect refusals_logged(since).is_empty()
@@ -221,7 +210,7 @@ test "a refusal is logged at once, even if it shares a slow sync, and a short TL
 }
 
 test "refusals are logged once a minute, and don't hold back the other warning" {
-  with_keys("7 {key_a}", ["--max-senders", "0"], () => {
+  with_server("7 {key_a}", ["--max-senders", "0"], () => {
     since = checkpoint()
     for round in 0..15 {
       expect send(7, 1) == "" and send(8, 1) == ""
@@ -238,7 +227,7 @@ test "refusals are logged once a minute, and don't hold back the other warning" 
 }
 
 test "a key takes no room until its sender has had a reading accepted" {
-  with_keys("7 {key_a}\n8 {key_a}", ["--max-senders", "1"], () => {
+  with_server("7 {key_a}\n8 {key_a}", ["--max-senders", "1"], () => {
     expect send(7, 1) == "" and send_signed(key_b, 8, 1) == ""
     expect send(1, 1) == "ACK1" and send(2, 1) == ""
   })
