@@ -1,4 +1,4 @@
-// --tell-highest, through the real main. "Case" numbers are those of the ticket that added it.
+// --tell-highest, through the real main.
 import codec
 import tasks
 import server/scenarios { kill, power_loss, set_disk_fault, wait }
@@ -16,69 +16,73 @@ fn unsigned(sender: u64, number: u64) -> Told { ask(none, sender, number, payloa
 
 fn signed(key: Str, sender: u64, number: u64) -> Told { ask(key, sender, number, payload) }
 
-// Case 1.
-fn tell_a_duplicate() {
-  for number in [u64(0), 1, 600] { expect unsigned(7, number) == ("ACK1", none) }
-  reply = exchange("radio", concat(["TLM1", u64(7).be_bytes(), u64(1).be_bytes(), payload]))
-  expect codec.hex(reply)
-    == "44555031" + "0000000000000007" + "0000000000000001" + "0000000000000258"
-  expect unsigned(7, 600) == ("DUP1", 600)
+// The outbox's lines for sender 7's readings.
+fn lines_of(numbers: [Int]) -> List<Text> {
+  numbers.map(number => "7 {number} {codec.hex(payload)}")
 }
 
-// Case 2.
-fn tell_as_the_window_slides() {
-  expect unsigned(7, 2000) == ("ACK1", none)
-  expect unsigned(7, 976) == ("OLD1", 2000)
-  expect unsigned(7, 977) == ("ACK1", none)
-  expect unsigned(7, 977) == ("DUP1", 2000)
-  expect unsigned(7, 2001) == ("ACK1", none)
-  wait(2s)
-  expect take_outbox()
-    == [0, 1, 600, 2000, 977, 2001].map(number => "7 {number} {codec.hex(payload)}")
+test "a duplicate is told its sender's highest, after its own number" {
+  with_server(options: telling, () => {
+    for number in [u64(0), 1, 600] { expect unsigned(7, number) == ("ACK1", none) }
+    reply = exchange("radio", concat(["TLM1", u64(7).be_bytes(), u64(1).be_bytes(), payload]))
+    expect codec.hex(reply)
+      == "44555031" + "0000000000000007" + "0000000000000001" + "0000000000000258"
+    expect unsigned(7, 600) == ("DUP1", 600)
+    wait(2s)
+    expect take_outbox() == lines_of([0, 1, 600])
+  })
 }
 
-// Case 3.
-fn tell_a_signer() {
-  expect signed(key_a, 9, 5000) == ("ACK2", none)
-  expect signed(key_a, 9, 0) == ("OLD2", 5000)
-  expect codec.hex(exchange("radio", signed_reading(key_a, 9, 0, payload))[28..])
-    == "fd52c4c62d1f3e26b0091e4b775d1eebf7a9bd5446c57fbc8069c100eef16746"
-  expect signed(key_a, 9, 5000) == ("DUP2", 5000)
-  expect unsigned(9, 0) == ("", none) and signed(key_b, 9, 0) == ("", none)
+test "the highest follows the window as it slides, and a late reading doesn't lower it" {
+  with_server(options: telling, () => {
+    expect unsigned(7, 600) == ("ACK1", none)
+    expect unsigned(7, 2000) == ("ACK1", none)
+    expect unsigned(7, 976) == ("OLD1", 2000)
+    expect unsigned(7, 977) == ("ACK1", none)
+    expect unsigned(7, 977) == ("DUP1", 2000)
+    expect unsigned(7, 2001) == ("ACK1", none)
+    wait(2s)
+    expect take_outbox() == lines_of([600, 2000, 977, 2001])
+  })
 }
 
-// Case 4.
-fn tell_the_extremes() {
-  expect unsigned(8, top) == ("ACK1", none)
-  expect unsigned(8, 0) == ("OLD1", top)
-  expect unsigned(10, 0) == ("ACK1", none)
-  expect unsigned(10, 0) == ("DUP1", 0)
-}
-
-// Case 5.
-fn tell_after_a_kill() {
-  kill()
-  start_with("9 {key_a} {key_b}", telling)
-  expect unsigned(7, 0) == ("OLD1", 2001)
-  expect signed(key_b, 9, 0) == ("OLD2", 5000)
-  expect signed(key_b, 9, 5001) == ("ACK2", none)
-}
-
-// Case 6.
-fn stop_telling() {
-  start_with("9 {key_a}")
-  expect unsigned(7, 0) == ("OLD1", none)
-  expect signed(key_a, 9, 5001) == ("DUP2", none)
-}
-
-test "a dropped reading is told its sender's highest, for as long as the option is given" {
+test "a signed reply's signature covers the highest, and a refused reading isn't told it" {
   with_server("9 {key_a}", telling, () => {
-    tell_a_duplicate()
-    tell_as_the_window_slides()
-    tell_a_signer()
-    tell_the_extremes()
-    tell_after_a_kill()
-    stop_telling()
+    expect signed(key_a, 9, 5000) == ("ACK2", none)
+    expect signed(key_a, 9, 0) == ("OLD2", 5000)
+    expect codec.hex(exchange("radio", signed_reading(key_a, 9, 0, payload))[28..])
+      == "fd52c4c62d1f3e26b0091e4b775d1eebf7a9bd5446c57fbc8069c100eef16746"
+    expect signed(key_a, 9, 5000) == ("DUP2", 5000)
+    expect unsigned(9, 0) == ("", none) and signed(key_b, 9, 0) == ("", none)
+  })
+}
+
+test "the highest may be the largest number, or 0" {
+  with_server(options: telling, () => {
+    expect unsigned(8, top) == ("ACK1", none)
+    expect unsigned(8, 0) == ("OLD1", top)
+    expect unsigned(10, 0) == ("ACK1", none)
+    expect unsigned(10, 0) == ("DUP1", 0)
+  })
+}
+
+test "each sender's highest outlasts a kill and a new key" {
+  with_server("9 {key_a}", telling, () => {
+    expect unsigned(7, 2001) == ("ACK1", none) and signed(key_a, 9, 5000) == ("ACK2", none)
+    kill()
+    start_with("9 {key_a} {key_b}", telling)
+    expect unsigned(7, 0) == ("OLD1", 2001)
+    expect signed(key_b, 9, 0) == ("OLD2", 5000)
+    expect signed(key_b, 9, 5001) == ("ACK2", none)
+  })
+}
+
+test "a later start without the option tells nobody" {
+  with_server("9 {key_a} {key_b}", telling, () => {
+    expect unsigned(7, 2001) == ("ACK1", none) and signed(key_b, 9, 5001) == ("ACK2", none)
+    start_with("9 {key_a}")
+    expect unsigned(7, 0) == ("OLD1", none)
+    expect signed(key_a, 9, 5001) == ("DUP2", none)
   })
 }
 

@@ -1,4 +1,4 @@
-// Signed readings, through the real main. "Case" numbers are those of the ticket that added them.
+// Signed readings, through the real main.
 import codec
 import tasks
 import server/scenarios {
@@ -17,97 +17,103 @@ fn refusals_logged(since: Checkpoint) -> List<Text> {
   since.log_lines().filter(line => line.contains("refused"))
 }
 
-// Case 1. The record is 7's unsigned 1, as the release before signing writes it.
-fn sign_after_old_data() {
-  write_log([from_hex("c1802a83aa44766b3a7441610107")])
-  start_with("7 {key_a}")
-  expect send_signed(key_a, 7, 1) == "DUP2"
-
-  id_and_number = from_hex("00000000000000070000000000000002")
-  signature = from_hex("45fa73b05dd7abf029789bf2c9c343ced325604f5524c40616a9c92705e85697")
-  reply_signature = from_hex("ca313933b2a8e5d6a84734121cf3cb7a7778a5261b44e8588203e8e3aff4de54")
-  expect exchange("radio", concat(["TLM2", id_and_number, "21.5C", signature]))
-    == concat(["ACK2", id_and_number, reply_signature])
-
-  wait(2s)
-  expect take_outbox() == ["7 1 61", "7 2 32312e3543"]
-}
-
-// Case 2.
-fn refuse_forgeries() {
-  since = checkpoint()
-  var flipped = signed_reading(key_a, 7, 3)
-  flipped[12] ^= 0x80
-  expect exchange("radio", flipped).is_empty()
-  expect send_signed(key_b, 7, 3) == ""
-  expect send(7, 1) == "" and send(7, 1_000_000) == ""
-  expect send_signed(key_a, 8, 1) == ""
-  wait(2s)
-  expect take_outbox().is_empty()
-  expect refusals_logged(since) is [line] and line.contains("sender 7:")
-  expect send_signed(key_a, 7, 3) == "ACK2"
-}
-
-// Case 3.
-fn change_key() {
-  start_with("7 {key_a} {key_b}")
-  expect send_signed(key_b, 7, 3) == "DUP2"
-  expect send_signed(key_a, 7, 1027) == "ACK2"
-  expect send_signed(key_b, 7, 3) == "OLD2"
-
-  start_with("7 {key_b}")
-  expect send_signed(key_a, 7, 4) == "" and send_signed(key_b, 7, 4) == "ACK2"
-}
-
-// Case 4.
-fn shut_out() {
-  kill()
-  start_with(none)
-  expect send(7, 5) == "" and send_signed(key_b, 7, 5) == ""
-  make_checkpoint()
-  expect not is_in_log("21.5C")
-  kill()
-  start_with(none)
-  expect send(7, 5) == "" and send_signed(key_b, 7, 5) == ""
-  expect send(8, 1) == "ACK1"
-
-  start_with("7 {key_b}")
-  expect send_signed(key_b, 7, 5) == "ACK2"
-}
-
-// Case 5.
-fn go_back_before_signing() {
-  start_with("8 {key_a}")
-  expect send_signed(key_a, 8, 1) == "DUP2" and send(8, 2) == ""
-  start_with(none)
-  expect send(8, 2) == "ACK1"
-}
-
-// Case 6.
-fn join_when_full() {
-  start_with("9 {key_a}", ["--max-senders", "2"])
-  expect send(10, 1) == "" and send_signed(key_a, 9, 1) == "ACK2"
-  start_with("9 {key_a}", ["--max-senders", "3"])
-  expect send(10, 1) == ""
-}
-
-// Case 7, whose damage is in damage.tests.
-fn require_signing() {
-  start_with("9 {key_a}", ["--signed-only"])
-  since = checkpoint()
-  expect send(8, 2) == "" and send(8, 3) == "" and send_signed(key_a, 9, 2) == "ACK2"
-  expect refusals_logged(since) is [line] and line.contains("8: it's unsigned, and --signed-only")
-}
-
-test "sensors move to signing, change keys and are shut out, on one data folder" {
+test "a sender that begins to sign keeps its window, and what it had waiting" {
   with_stopped_server(() => {
-    sign_after_old_data()
-    refuse_forgeries()
-    change_key()
-    shut_out()
-    go_back_before_signing()
-    join_when_full()
-    require_signing()
+    // This is 7's unsigned 1, as the release before signing writes it.
+    write_log([from_hex("c1802a83aa44766b3a7441610107")])
+    start_with("7 {key_a}")
+    expect send_signed(key_a, 7, 1) == "DUP2"
+
+    id_and_number = from_hex("00000000000000070000000000000002")
+    signature = from_hex("45fa73b05dd7abf029789bf2c9c343ced325604f5524c40616a9c92705e85697")
+    reply_signature = from_hex("ca313933b2a8e5d6a84734121cf3cb7a7778a5261b44e8588203e8e3aff4de54")
+    expect exchange("radio", concat(["TLM2", id_and_number, "21.5C", signature]))
+      == concat(["ACK2", id_and_number, reply_signature])
+
+    wait(2s)
+    expect take_outbox() == ["7 1 61", "7 2 32312e3543"]
+  })
+}
+
+test "a forgery gets no reply, even as a replay, and spends nothing" {
+  with_server(() => {
+    expect send(7, 1) == "ACK1"
+    start_with("7 {key_a}")
+    expect send_signed(key_a, 7, 2) == "ACK2"
+
+    since = checkpoint()
+    var flipped = signed_reading(key_a, 7, 3)
+    flipped[12] ^= 0x80
+    expect exchange("radio", flipped).is_empty()
+    expect send_signed(key_b, 7, 3) == ""
+    expect send(7, 1) == "" and send(7, 1_000_000) == ""
+    expect send_signed(key_a, 8, 1) == ""
+    wait(2s)
+    expect take_outbox() == ["7 1 ", "7 2 "]
+    expect refusals_logged(since) is [line] and line.contains("sender 7:")
+    expect send_signed(key_a, 7, 3) == "ACK2"
+  })
+}
+
+test "a sender keeps one window as its key is changed" {
+  with_server("7 {key_a}", () => {
+    expect send_signed(key_a, 7, 3) == "ACK2"
+
+    start_with("7 {key_a} {key_b}")
+    expect send_signed(key_b, 7, 3) == "DUP2"
+    expect send_signed(key_a, 7, 1027) == "ACK2"
+    expect send_signed(key_b, 7, 3) == "OLD2"
+
+    start_with("7 {key_b}")
+    expect send_signed(key_a, 7, 4) == "" and send_signed(key_b, 7, 4) == "ACK2"
+  })
+}
+
+test "a sender that has signed is shut out while it has no key, even after a checkpoint" {
+  with_server("7 {key_b}", () => {
+    expect send_signed(key_b, 7, 4, "21.5C") == "ACK2"
+    kill()
+    start_with(none)
+    expect send(7, 5) == "" and send_signed(key_b, 7, 5) == ""
+
+    make_checkpoint()
+    expect not is_in_log("21.5C")
+    kill()
+    start_with(none)
+    expect send(7, 5) == "" and send_signed(key_b, 7, 5) == ""
+    expect send(8, 1) == "ACK1"
+
+    start_with("7 {key_b}")
+    expect send_signed(key_b, 7, 5) == "ACK2"
+  })
+}
+
+test "a sender can give up its key until it has had a signed reading accepted" {
+  with_server(() => {
+    expect send(8, 1) == "ACK1"
+    start_with("8 {key_a}")
+    expect send_signed(key_a, 8, 1) == "DUP2" and send(8, 2) == ""
+    start_with(none)
+    expect send(8, 2) == "ACK1"
+  })
+}
+
+test "a sender with a key gets in past --max-senders, and then counts toward it" {
+  with_server("9 {key_a}", ["--max-senders", "2"], () => {
+    expect send(7, 1) == "ACK1" and send(8, 1) == "ACK1"
+    expect send(10, 1) == "" and send_signed(key_a, 9, 1) == "ACK2"
+    start_with("9 {key_a}", ["--max-senders", "3"])
+    expect send(10, 1) == ""
+  })
+}
+
+test "--signed-only refuses every unsigned reading, even from a known sender" {
+  with_server("9 {key_a}", () => {
+    expect send(8, 2) == "ACK1" and send_signed(key_a, 9, 1) == "ACK2"
+    start_with("9 {key_a}", ["--signed-only"])
+    since = checkpoint()
+    expect send(8, 2) == "" and send(8, 3) == "" and send_signed(key_a, 9, 2) == "ACK2"
+    expect refusals_logged(since) is [line] and line.contains("8: it's unsigned, and --signed-only")
   })
 }
 
