@@ -1,8 +1,7 @@
 // A server that started on part of its data would accept old numbers again, so it has to refuse.
 import bytes
 import server/scenarios {
-  CommandResult, read_file_bytes, remove_file, run_command, send_sigterm, start, start_command,
-  wait, write_file,
+  CommandResult, read_file_bytes, remove_file, send_sigterm, start, start_command, wait, write_file,
 }
 import ./helpers {
   Stop, expect_damage_report, expect_refusal_to_start, log_paths, make_checkpoint, send, stop,
@@ -176,32 +175,5 @@ test "a record that can't be read, or can't follow the others, is reported as da
   with_stopped_server(() => {
     write_log([accepted, wrong])
     expect_refusal_to_start()
-  })
-}
-
-test "a bad option stops the start with 2, and data that's in use with 3" {
-  with_server(() => {
-    expect run_command("--data other").exit_code == 2
-    expect run_command("--listen 127.0.0.1:8091 --data other --max-senders=-1").exit_code == 2
-
-    second = run_command("--listen 127.0.0.1:8091 --data data")
-    expect second.exit_code == 3
-    expect second.stderr == "error: another process is using the journal: busy\n"
-    expect send(7, 1) == "ACK1"
-  })
-}
-
-test "an address that's in use stops the start with 1, and leaves its folder fit for another" {
-  with_server(() => {
-    second = run_command("--listen 127.0.0.1:8090 --data other")
-    expect second.exit_code == 1 and second.stdout.is_empty()
-    expect send(7, 1) == "ACK1"
-
-    _moved = start_command("--listen 127.0.0.1:8091 --data other")
-    wait(1s)
-    scenarios.udp_connect_to("other radio", 8091)
-    id_and_number = concat([u64(7).be_bytes(), u64(1).be_bytes()])
-    expect scenarios.write_bytes("other radio", concat(["TLM1", id_and_number]), 500ms).bytes()
-      == concat(["ACK1", id_and_number])
   })
 }

@@ -42,6 +42,14 @@ fn arguments_for(keys: Str?, options: [Str]) -> List<Str> {
   arguments
 }
 
+// A start has to exit with 2 before it makes its data folder. Returns what the operator is told.
+pub fn expect_bad_start(options: Str) -> Text {
+  run = run_command("--listen 127.0.0.1:8090 --data fresh {options}")
+  expect run.exit_code == 2 and run.stdout.is_empty()
+  expect not main_host().edit_disk(disk => disk.is_folder("fresh"))
+  run.stderr
+}
+
 pub type Stop = kill | power_loss | shutdown
 
 pub fn stop(how: Stop) {

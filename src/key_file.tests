@@ -1,16 +1,10 @@
-// What a start does with its options and its key file.
-import server/scenarios { main_host, run_command, write_file }
-import ./helpers { key_a, key_b, send, send_signed, start_with, with_stopped_server }
+// What a start does with its key file.
+import server/scenarios { main_host, write_file }
+import ./helpers {
+  expect_bad_start, key_a, key_b, send, send_signed, start_with, with_stopped_server,
+}
 
 with scenarios
-
-// Returns what the operator is told.
-fn expect_bad_start(options: Str) -> Text {
-  run = run_command("--listen 127.0.0.1:8090 --data fresh {options}")
-  expect run.exit_code == 2 and run.stdout.is_empty()
-  expect not main_host().edit_disk(disk => disk.is_folder("fresh"))
-  run.stderr
-}
 
 test "a bad line stops the start with 2, and is named but not shown" {
   third_line = each(
@@ -79,29 +73,5 @@ test "a good key file lets the server start, even if it's empty" {
   with_stopped_server(() => {
     start_with(contents)
     expect send(8, 1) == "ACK1"
-  })
-}
-
-test "--signed-only without --keys stops the start with 2" {
-  with_stopped_server(() => {
-    expect expect_bad_start("--signed-only").contains("--signed-only needs --keys")
-  })
-}
-
-test "an option that's given twice stops the start with 2, and is named" {
-  (options, name) = each(
-    ("--keys a --keys b", "--keys"),
-    ("--keys=a --keys=b", "--keys"),
-    ("--keys a --keys a", "--keys"),
-    ("--data other", "--data"),
-    ("--listen 127.0.0.1:8091", "--listen"),
-    ("--max-senders 1 --keys a --max-senders=2", "--max-senders"),
-  )
-
-  with_stopped_server(() => {
-    write_file("a", "7 {key_a}\n")
-    write_file("b", "9 {key_b}\n")
-    expect expect_bad_start(options).contains("{name} was given twice")
-    expect not main_host().edit_disk(disk => disk.is_folder("other"))
   })
 }
