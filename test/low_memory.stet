@@ -1,13 +1,11 @@
 // Gives the built server little memory, which a scene can't do, and adds senders until some are
 // turned away.
 import codec
-import exec
 import io
-import net
 import settings
-import ./driver {
-  burst_size, connect, outbox_lines, receive, send, send_burst, send_signed, start_server,
-}
+import ./helpers/outbox { outbox_lines }
+import ./helpers/sensors { burst_size, connect, expect_reply, send, send_burst, send_signed }
+import ./helpers/server { Setup, expect_clean_stop, start_server }
 
 const known_sender = 0
 const sender_with_key = 1_000_000
@@ -17,23 +15,14 @@ const key = "k".repeat(32)
 const min_senders = 10_000
 const max_senders = 100_000
 
-fn expect_reply(socket: net.Socket, sender: Int, number: u64, tag: Str) {
-  send(socket, sender, number: number)
-  reply = receive(socket)
-  if reply.sender != sender or reply.tag != tag { panic("sender {sender} wasn't told {tag}") }
-}
-
 fn main() {
   port = settings.port("PORT") else panic("PORT isn't set")
   io.save("keys.txt", "{sender_with_key} {codec.hex(key)}\n")
-  little_memory = exec.Start {
-    settings: [exec.EnvVar { name: "STET_MEMORY", value: "16M" }],
-    error: :file("server.log", :truncate),
-  }
-
-  server = start_server(port, little_memory, has_keys: true)
+  setup = Setup { options: ["--keys=keys.txt"], memory: "16M", log_file: "server.log" }
+  server = start_server(port, setup)
   socket = connect(port)
-  expect_reply(socket, known_sender, 1, "ACK1")
+  send(socket, known_sender)
+  expect_reply(socket, known_sender, "ACK1")
   var sender_count = 1, refused = List<Int>()
   while refused.is_empty() {
     if sender_count > max_senders { panic("no sender was turned away") }
@@ -45,8 +34,9 @@ fn main() {
 
   // A key doesn't make up for short memory, so the next reply isn't to this reading.
   send_signed(socket, key, sender_with_key)
-  expect_reply(socket, known_sender, 2, "ACK1")
-  if exec.stop(server, :term, 30s) is not :exited(0) { panic("the server didn't stop cleanly") }
+  send(socket, known_sender, number: 2)
+  expect_reply(socket, known_sender, "ACK1")
+  expect_clean_stop(server)
   if not io.read_text("server.log").contains("no memory for another sender") {
     panic("the log didn't say why")
   }
@@ -54,10 +44,11 @@ fn main() {
   // A refusal spends nothing, so with more memory the same readings are accepted.
   restarted = start_server(port)
   for sender in sender_count - burst_size..sender_count {
-    expect_reply(socket, sender, 1, if refused.has(sender) { "ACK1" } else { "DUP1" })
+    send(socket, sender)
+    expect_reply(socket, sender, if refused.has(sender) { "ACK1" } else { "DUP1" })
   }
 
-  if exec.stop(restarted, :term, 30s) is not :exited(0) { panic("the server didn't stop cleanly") }
+  expect_clean_stop(restarted)
   var expected = List.filled_by(sender_count, sender => "{sender} 1 78")
   expected.push("{known_sender} 2 78")
   if outbox_lines().sorted() != expected.sorted() { panic("a reading wasn't passed on just once") }

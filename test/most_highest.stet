@@ -1,11 +1,11 @@
 // Gives a million senders each a highest of its own, which takes the built server through real
 // checkpoints. Then it's killed, and has to tell each one its own under --tell-highest.
 import codec
-import exec
 import io
 import settings
 import sha256
-import ./driver { burst_size, connect, receive, send, send_signed, start_server }
+import ./helpers/sensors { burst_size, connect, expect_reply, receive, send, send_signed }
+import ./helpers/server { Setup, expect_clean_stop, kill, start_server }
 
 const sender_count = 1_000_000
 const signer = sender_count
@@ -20,20 +20,18 @@ fn told(tag: Str, sender: Int, highest: u64) -> List<u8> {
 fn main() {
   port = settings.port("PORT") else panic("PORT isn't set")
   io.save("keys.txt", "{signer} {codec.hex(key)}\n")
-  server = start_server(port, has_keys: true)
+  server = start_server(port, Setup { options: ["--keys=keys.txt"] })
   socket = connect(port)
   for first in 0..sender_count by burst_size {
     for sender in first..first + burst_size { send(socket, sender, number: highest_of(sender)) }
-    for _ in 0..burst_size {
-      if receive(socket).tag != "ACK1" { panic("the burst from {first} wasn't accepted") }
-    }
+    for sender in first..first + burst_size { expect_reply(socket, sender, "ACK1") }
   }
 
   send_signed(socket, key, signer)
-  if receive(socket).tag != "ACK2" { panic("the signed reading wasn't accepted") }
-  _ = exec.stop(server, :kill, 10s)
+  expect_reply(socket, signer, "ACK2", key)
+  kill(server)
 
-  restarted = start_server(port, has_keys: true, tells_highest: true)
+  restarted = start_server(port, Setup { options: ["--keys=keys.txt", "--tell-highest"] })
   new_socket = connect(port)
   for first in 0..sender_count by burst_size {
     for sender in first..first + burst_size { send(new_socket, sender, "21.5C 40") }
@@ -55,5 +53,5 @@ fn main() {
     panic("the largest signed reading wasn't told its highest")
   }
 
-  if exec.stop(restarted, :term, 30s) is not :exited(0) { panic("the server didn't stop cleanly") }
+  expect_clean_stop(restarted)
 }

@@ -1,12 +1,12 @@
 // Once a backlog has been passed on, there's about as much room for senders as if it had never
 // built up, whatever was holding the memory.
-import exec
 import io
 import net
 import settings
 import tasks
-import ./backlog { expect_ack, pass_backlog_on, start_in_short_memory }
-import ./driver { burst_size, connect, send, send_burst }
+import ./helpers/outbox { pass_backlog_on }
+import ./helpers/sensors { burst_size, connect, expect_reply, send, send_burst }
+import ./helpers/server { Setup, kill, start_server }
 
 // With no backlog, 52,000 senders fit in this at once. A few thousand more get in slowly.
 const memory_limit: Literal = "16M"
@@ -33,18 +33,19 @@ fn has_room_for_senders(socket: net.Socket) -> Bool {
 
 fn check_room_after(port: net.Port, count: Int, payload_size: Size, restarts: Bool) {
   io.remove_tree("data")
-  var server = start_in_short_memory(port, memory_limit)
+  short_memory = Setup { memory: memory_limit }
+  var server = start_server(port, short_memory)
   socket = connect(port)
   pass_backlog_on(socket, count, List.filled(payload_size, u8(0)))
   send(socket, known_sender)
-  expect_ack(socket)
+  expect_reply(socket, known_sender, "ACK1")
   if restarts {
-    _ = exec.stop(server, :kill, 10s)
-    server = start_in_short_memory(port, memory_limit)
+    kill(server)
+    server = start_server(port, short_memory)
   }
 
   if not has_room_for_senders(socket) { panic("a backlog that's gone took senders' room") }
-  _ = exec.stop(server, :kill, 10s)
+  kill(server)
 }
 
 fn main() {

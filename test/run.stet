@@ -2,7 +2,9 @@
 // senders, and kills it under load. Its path is in PROGRAM, and a free port is in PORT.
 import exec
 import settings
-import ./driver { burst_size, connect, launch, outbox_lines, receive, send, send_all, start_server }
+import ./helpers/outbox { outbox_lines }
+import ./helpers/sensors { burst_size, connect, expect_reply, send, send_all }
+import ./helpers/server { expect_clean_stop, kill, launch, start_server }
 
 const sender_count = 50_000
 const largest_payload_size = 65_487
@@ -14,20 +16,20 @@ fn main() {
 
   socket = connect(port)
   send(socket, sender_count, List.filled(largest_payload_size, u8(0xab)))
-  if receive(socket).tag != "ACK1" { panic("the largest reading was refused") }
+  expect_reply(socket, sender_count, "ACK1")
 
   // The kill comes while a burst is on its way, so each of those may or may not be accepted.
   half = sender_count / 2
   send_all(socket, 0, half, ["ACK1"])
   for sender in half..half + burst_size { send(socket, sender) }
-  _ = exec.stop(server, :kill, 10s)
+  kill(server)
 
   restarted = start_server(port)
   new_socket = connect(port)
   send_all(new_socket, 0, half, ["DUP1"])
   send_all(new_socket, half, half + burst_size, ["ACK1", "DUP1"])
   send_all(new_socket, half + burst_size, sender_count, ["ACK1"])
-  if exec.stop(restarted, :term, 30s) is not :exited(0) { panic("the server didn't stop cleanly") }
+  expect_clean_stop(restarted)
 
   var expected = List.filled_by(sender_count, sender => "{sender} 1 78")
   expected.push("{sender_count} 1 {"ab".repeat(largest_payload_size)}")

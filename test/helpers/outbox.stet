@@ -1,24 +1,22 @@
-// Lets a backlog build up and drain in short memory, which a scene can't do, for the scripts beside
-// this file.
-import exec
+// Reads the built server's outbox, and takes it away to let a backlog build up.
 import io
 import net
 import tasks
-import ./driver { burst_size, outbox_lines, receive, send, start_server }
+import ./sensors { burst_size, expect_reply, send }
 
 const sender = 7
 
-pub fn start_in_short_memory(port: net.Port, limit: Literal) -> exec.Child {
-  start_server(port, exec.Start {
-    settings: [exec.EnvVar { name: "STET_MEMORY", value: "{limit}" }],
-  })
+pub fn outbox_lines() -> List<Text> {
+  var lines = List<Text>()
+  for name in io.list_names("data/outbox") {
+    if not name.ends_with(".txt") { continue }
+    for line in io.read_text("data/outbox/{name}").lines() { lines.push(line) }
+  }
+
+  lines
 }
 
-pub fn expect_ack(socket: net.Socket) {
-  if receive(socket).tag != "ACK1" { panic("a new reading wasn't acknowledged") }
-}
-
-pub fn wait_for_lines(count: Int) {
+fn wait_for_lines(count: Int) {
   for _ in 0..120 {
     if outbox_lines().size == count { return }
     _ = tasks.sleep(500ms)
@@ -30,13 +28,13 @@ pub fn wait_for_lines(count: Int) {
 // The readings wait while the outbox is away, and have all been passed on when this returns.
 pub fn pass_backlog_on(socket: net.Socket, count: Int, payload: [u8]) {
   send(socket, sender, number: 0)
-  expect_ack(socket)
+  expect_reply(socket, sender, "ACK1")
   wait_for_lines(1)
 
   io.rename("data/outbox", "away")
   for first in 1..=count by burst_size {
     for number in first..first + burst_size { send(socket, sender, payload, u64(number)) }
-    for _ in 0..burst_size { expect_ack(socket) }
+    for _ in 0..burst_size { expect_reply(socket, sender, "ACK1") }
   }
 
   io.rename("away", "data/outbox")

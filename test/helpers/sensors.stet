@@ -1,6 +1,4 @@
-// Starts the built server and plays its sensors, for the scripts beside this file.
-import exec
-import io
+// Plays the built server's sensors, on real sockets.
 import net
 import sha256
 import tasks
@@ -8,33 +6,6 @@ import tasks
 pub const burst_size = 100  // Small enough for a socket's buffer.
 
 pub data Reply { tag: Text, sender: Int, datagram: List<u8> }
-
-pub fn launch(
-  port: net.Port,
-  options: exec.Start = exec.Start { error: :inherit },
-  has_keys: Bool = false,
-  tells_highest: Bool = false,
-) -> exec.Child {
-  program = Env.get("PROGRAM") else panic("PROGRAM isn't set")
-  var arguments: List<Text> = ["--listen", "127.0.0.1:{port}", "--data", "data"]
-  if has_keys { arguments.push("--keys=keys.txt") }
-  if tells_highest { arguments.push("--tell-highest") }
-  command = exec.any_program(program, arguments)
-  :started(server) = exec.start(command, exec.Start { ..options, output: :pipe })
-    else panic("the server didn't start")
-  server
-}
-
-pub fn start_server(
-  port: net.Port,
-  options: exec.Start = exec.Start { error: :inherit },
-  has_keys: Bool = false,
-  tells_highest: Bool = false,
-) -> exec.Child {
-  server = launch(port, options, has_keys, tells_highest)
-  if Exec.stream(server, :output)?.next() is none { panic("the server didn't start") }
-  server
-}
 
 pub fn connect(port: net.Port) -> net.Socket {
   :ok(socket) = Udp.connect("127.0.0.1", port) else panic("couldn't open a socket")
@@ -58,6 +29,15 @@ pub fn receive(socket: net.Socket) -> Reply {
 
   sender = Int(reply.be64(4) else panic("a reply was short"))
   Reply { tag: reply[..4].utf8_lossy(), sender, datagram: reply }
+}
+
+// The next reply has to be for this sender, with this tag, and signed with the key if there's one.
+pub fn expect_reply(socket: net.Socket, sender: Int, tag: Str, key: [u8]? = none) {
+  reply = receive(socket)
+  if reply.sender != sender or reply.tag != tag { panic("sender {sender} wasn't told {tag}") }
+  if key is some(signer) and not sha256.verify(signer, reply.datagram[..20], reply.datagram[20..]) {
+    panic("the reply to sender {sender} wasn't signed with its key")
+  }
 }
 
 // Sends a reading from each sender in a range, and checks the replies.
@@ -85,14 +65,4 @@ pub fn send_burst(socket: net.Socket, first: Int, known_sender: Int) -> List<Int
     if reply.tag != "ACK1" { panic("a new sender was told {reply.tag}") }
     unanswered.retain(sender => sender != reply.sender)
   }
-}
-
-pub fn outbox_lines() -> List<Text> {
-  var lines = List<Text>()
-  for name in io.list_names("data/outbox") {
-    if not name.ends_with(".txt") { continue }
-    for line in io.read_text("data/outbox/{name}").lines() { lines.push(line) }
-  }
-
-  lines
 }
