@@ -34,7 +34,6 @@ which damage goes unnoticed.
 
 ## Other rules
 - A sender's first number may be any, including 0, and the 1023 below it may still arrive.
-- A replay is known by its sender's id and number alone. Its payload and address don't matter.
 - A reading that's turned away spends nothing, so its number can be accepted later.
 - A waiting reading counts toward the 32 MiB as its payload and 64 bytes more. Once a backlog has
   been passed on, there's about as much room for senders as without it.
@@ -45,9 +44,7 @@ which damage goes unnoticed.
 - A batch never replaces a file in the outbox. Readings wait until that file is removed, and the
   log says so.
 - A batch's file is made in the data folder, so it doesn't inherit the outbox's group or ACL.
-- A shutdown gives the readings that it has taken in 5 s to reach the disk, and otherwise leaves
-  them unanswered. That doesn't bound the shutdown, which then passes on the last batch and closes
-  the log. If the batch can't be passed on, it still exits with 0, and the next start does it.
+- If readings can't be passed on at a shutdown, it still exits with 0, and the next start does it.
 - Every start that damage stops gives the same message. It names the folder, asks that it be kept
   unchanged, warns against an older copy or an empty folder, and points to README.md. It never
   advises restoring a backup.
@@ -56,3 +53,4 @@ which damage goes unnoticed.
 - If a folder has no file `started` yet and its disk is full or failing, the start exits with 1.
 - In the key file, an id may have leading zeros but no sign, a comment may be indented but can't
   follow a key, and a byte-order mark at the start is skipped. A file with no keys is allowed.
+- A switch such as `--tell-highest` may be repeated.
