@@ -60,9 +60,9 @@ fn prepare(data_folder: Path) -> Outbox {
 
   outbox = Outbox.open(data_folder)
 
-  // The mark comes after the old drafts are taken over, so that a crash can't skip that step. It's
-  // never done once there's a mark, since an outbox that's put back later could have the draft of a
-  // batch that has appeared since.
+  // Old drafts are taken over before the mark is left, so that a crash can't skip them. They're
+  // ignored from then on, since an outbox that's put back later could have the draft of a batch
+  // that has appeared since.
   if not start_mark.exists(data_folder) { outbox.take_over_drafts() }
   start_mark.leave(data_folder)
   outbox
